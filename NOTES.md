@@ -1,0 +1,21 @@
+# Notes
+
+## Open questions
+- **May a cage have one cell?** The spec labels each cage with a result and an operation, but some
+  squares can't have one solution that way (say, division alone with 2, 3, 6 and 7). So a cell may
+  stand alone and show its number, with no operation. The maker keeps those few.
+- **How does a cage exercise 6 × 6?** Two cells side by side never hold the same number. So a double
+  counts when it's the first step of a cage of three, as in 6 × 6 × 2. Any other fact counts only
+  when a cage holds just its two numbers.
+- **Where does a times table end?** At 12, unless the teacher says otherwise.
+- **How small is "a small set of numbers"?** From 2 to 12 whole numbers, each from 0 to 9999, which
+  is what fits on a page.
+
+## Rules that must always hold
+1. Each puzzle has exactly one solution, and it's the one on the key.
+2. That solution has each of my numbers once in every row and every column.
+3. A puzzle uses only the operations that I allowed.
+4. Subtraction and division cages have two cells, and division always comes out even.
+5. Every cell is in one cage, and each cage is in one piece.
+6. The key's tally is true, and each fact that I asked for is either in it or listed as left out.
+7. The pupil's sheet shows the whole puzzle, and none of the answer.
