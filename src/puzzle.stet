@@ -1,0 +1,118 @@
+// What a puzzle is, and what it means to solve one.
+import ./arithmetic { Number, Operation, makes, result_of }
+
+pub const max_side = 12
+pub const max_cage_cells = 3
+
+// The numbers that go in each row and column.
+pub type Numbers = List<Number>
+  where 2 <= it.size <= max_side,
+    every i in 0..it.size {
+      every j in 0..i { it[i] != it[j] }
+    }
+
+pub data Cell { row: Size, column: Size }
+
+pub fn Cell.is_inside(self, side: Size) -> Bool { @row < side and @column < side }
+
+// Whether these are two cells of one row or one column, which can't hold the same number.
+pub fn Cell.sees(self, other: Cell) -> Bool { (@row == other.row) != (@column == other.column) }
+
+pub fn Cell.touches(self, other: Cell) -> Bool {
+  (@row - other.row).abs() + (@column - other.column).abs() == 1
+}
+
+// Returns a square's cells in reading order.
+pub fn all_cells(side: Size) -> List<Cell> {
+  List.filled_by(side * side, at => Cell { row: at / side, column: at % side })
+}
+
+// A cage of one cell has no operation, and its result is the cell's number.
+pub data Cage { cells: List<Cell>, operation: Operation?, result: Int }
+
+pub fn Cage.label(self) -> Text {
+  if @operation is some(operation) { "{@result}{operation.symbol}" } else { "{@result}" }
+}
+
+pub data Puzzle { numbers: Numbers, cages: List<Cage> }
+
+pub fn Puzzle.side(self) -> Size { @numbers.size }
+
+// A filled square, which may or may not be right.
+pub data Square { rows: List<List<Number>> }
+
+pub fn Square.at(self, cell: Cell) -> Number { @rows[cell.row][cell.column] }
+
+pub fn Square.numbers_in(self, cells: [Cell]) -> List<Number> { cells.map(cell => @at(cell)) }
+
+// Returns the cage that these cells make, or none if the operation doesn't suit their numbers.
+pub fn Square.cage(self, cells: [Cell], operation: Operation?) -> Cage? {
+  Cage { cells, operation, result: try result_of(operation, @numbers_in(cells)) }
+}
+
+// Whether the square has each of the numbers once in every row and every column, and no others.
+pub spec fn is_latin(square: Square, numbers: [Number]) -> Bool {
+  side = numbers.size
+  rows = square.rows
+  if rows.size != side or any row in rows { row.size != side } { return false }
+
+  only_these = every i in 0..side {
+    every j in 0..side { numbers.has(rows[i][j]) }
+  }
+
+  none_missing = every i in 0..side {
+    every number in numbers {
+      (any j in 0..side { rows[i][j] == number }) and (any j in 0..side { rows[j][i] == number })
+    }
+  }
+
+  none_twice = every i in 0..side {
+    every j in 0..side {
+      every k in 0..j { rows[i][j] != rows[i][k] and rows[j][i] != rows[k][i] }
+    }
+  }
+
+  only_these and none_missing and none_twice
+}
+
+pub spec fn meets(square: Square, cage: Cage) -> Bool {
+  (every cell in cage.cells {
+    cell.row < square.rows.size and cell.column < square.rows[cell.row].size
+  })
+    and makes(
+      cage.operation,
+      cage.cells.map(cell => square.rows[cell.row][cell.column]),
+      cage.result,
+    )
+}
+
+pub spec fn solves(square: Square, puzzle: Puzzle) -> Bool {
+  is_latin(square, puzzle.numbers) and every cage in puzzle.cages { meets(square, cage) }
+}
+
+fn Square.has_each_once(self, numbers: Numbers) -> Bool {
+  claim result == is_latin(self, numbers)
+
+  side = numbers.size
+  if @rows.size != side or @rows.any(row => row.size != side) { return false }
+  for i in 0..side {
+    for j in 0..side {
+      if not numbers.has(@rows[i][j]) { return false }
+      if not @rows[i].has(numbers[j]) or not @rows.any(row => row[i] == numbers[j]) { return false }
+      for k in 0..j {
+        if @rows[i][j] == @rows[i][k] or @rows[j][i] == @rows[k][i] { return false }
+      }
+    }
+  }
+
+  true
+}
+
+pub fn Puzzle.is_solved_by(self, square: Square) -> Bool {
+  claim result == solves(square, self)
+
+  square.has_each_once(@numbers) and @cages.all(cage => {
+    cage.cells.all(cell => cell.is_inside(@side()))
+      and result_of(cage.operation, square.numbers_in(cage.cells)) == cage.result
+  })
+}

@@ -1,0 +1,23 @@
+// Small puzzles for the tests to share.
+import ./arithmetic { Number, Operation }
+import ./puzzle { Cage, Cell, Puzzle, Square }
+
+pub fn cage(operation: Operation?, result: Int, places: [(Size, Size)]) -> Cage {
+  Cage { cells: places.map(((row, column)) => Cell { row, column }), operation, result }
+}
+
+pub fn small_answer() -> Square { Square { rows: [[6, 7, 2], [2, 6, 7], [7, 2, 6]] } }
+
+//   A A B
+//   C D B
+//   C D D
+pub fn small_puzzle() -> Puzzle {
+  cages: List<Cage> = [
+    cage(:multiply, 42, [(0, 0), (0, 1)]),
+    cage(:subtract, 5, [(0, 2), (1, 2)]),
+    cage(:multiply, 14, [(1, 0), (2, 0)]),
+    cage(:multiply, 72, [(1, 1), (2, 1), (2, 2)]),
+  ]
+
+  Puzzle { numbers: [2, 6, 7], cages }
+}
