@@ -2,7 +2,6 @@
 import ./arithmetic { Number, Operation, makes, result_of }
 
 pub const max_side = 12
-pub const max_cage_cells = 3
 
 // The numbers that go in each row and column.
 pub type Numbers = List<Number>
@@ -20,6 +19,19 @@ pub fn Cell.sees(self, other: Cell) -> Bool { (@row == other.row) != (@column ==
 
 pub fn Cell.touches(self, other: Cell) -> Bool {
   (@row - other.row).abs() + (@column - other.column).abs() == 1
+}
+
+// Whether the cells could be a cage: up to three different cells, joined along their sides.
+pub fn is_one_piece(cells: [Cell]) -> Bool {
+  match cells {
+    [_] => true
+    [a, b] => a.touches(b)
+    [a, b, c] => a != b
+      and b != c
+      and a != c
+      and Int(a.touches(b)) + Int(b.touches(c)) + Int(a.touches(c)) == 2
+    else => false
+  }
 }
 
 // Returns a square's cells in reading order.

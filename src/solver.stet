@@ -1,7 +1,7 @@
 // Solves a puzzle as a pupil would, by crossing out pencil marks. It never guesses, so a puzzle
 // that it finishes has no second solution, and can be done in class by reasoning alone.
 import ./arithmetic { Number, result_of }
-import ./puzzle { Cage, Cell, Puzzle, Square }
+import ./puzzle { Cage, Cell, Puzzle, Square, solves }
 
 // For each cell, the numbers that it could still hold.
 data Marks { rows: List<List<List<Number>>> }
@@ -89,6 +89,8 @@ fn Marks.count(self) -> Int { @rows.sum(row => row.sum(marks => marks.size)) }
 
 // Returns the puzzle's solution, or none if it has several or none, or needs a guess.
 pub fn solve(puzzle: Puzzle) -> Square? {
+  claim if result is some(square) { solves(square, puzzle) }
+
   side = puzzle.side()
   if not puzzle.cages.all(cage => cage.cells.all(cell => cell.is_inside(side))) { return none }
 

@@ -1,0 +1,52 @@
+// A puzzle that's fit to hand out. Pages are only drawn from a Sheet, and only this module makes
+// one.
+import ./arithmetic { Operation }
+import ./puzzle { Cage, Cell, Puzzle, Square, is_one_piece, solves }
+import ./solver
+
+pub type Sheet {
+  pub readonly puzzle: Puzzle,
+  pub readonly answer: Square,
+  pub readonly allowed: List<Operation>,
+}
+  claim solves(@answer, @puzzle)
+  claim every cage in @puzzle.cages {
+    if cage.operation is some(operation) { @allowed.has(operation) } else { cage.cells.size == 1 }
+  }
+  claim every cage in @puzzle.cages {
+    if cage.operation is some(:subtract | :divide) { cage.cells.size == 2 }
+  }
+  claim every cage in @puzzle.cages {
+    if cage.operation == :divide { divides_evenly(@answer, cage) }
+  }
+  claim every cage in @puzzle.cages { is_one_piece(cage.cells) }
+  claim every row in 0..@puzzle.numbers.size {
+    every column in 0..@puzzle.numbers.size {
+      @puzzle.cages.count(cage => cage.cells.has(Cell { row, column })) == 1
+    }
+  }
+
+spec fn divides_evenly(answer: Square, cage: Cage) -> Bool {
+  [first, second] = cage.cells else return false
+  a = answer.rows[first.row][first.column]
+  b = answer.rows[second.row][second.column]
+  (b != 0 and a % b == 0) or (a != 0 and b % a == 0)
+}
+
+// Returns none if the puzzle breaks one of a Sheet's rules, or can't be solved without guessing.
+pub fn Sheet.of(puzzle: Puzzle, allowed: [Operation]) -> Sheet? {
+  claim if result is some(sheet) { sheet.puzzle == puzzle and sheet.allowed == allowed }
+
+  for cage in puzzle.cages {
+    if cage.operation is some(operation) and not allowed.has(operation) { return none }
+    if not is_one_piece(cage.cells) { return none }
+  }
+
+  for row in 0..puzzle.side() {
+    for column in 0..puzzle.side() {
+      if puzzle.cages.count(cage => cage.cells.has(Cell { row, column })) != 1 { return none }
+    }
+  }
+
+  Sheet { puzzle, answer: try solver.solve(puzzle), allowed }
+}
