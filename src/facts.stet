@@ -1,0 +1,67 @@
+// Facts such as 6 × 7 = 42, and which of them a cage exercises.
+import ./arithmetic { Number, Operation }
+
+pub data Fact { left: Number, operation: Operation, right: Number }
+  where operation.apply(left, right) is not none
+
+Fact is Shown {
+  fn text(self) -> Text { "{@left} {@operation.symbol} {@right}" }
+}
+
+// Returns none unless the answer is a whole number, from zero up.
+pub fn Fact.of(left: Number, operation: Operation, right: Number) -> Fact? {
+  if operation.apply(left, right) is none { none } else { Fact { left, operation, right } }
+}
+
+pub fn Fact.answer(self) -> Int {
+  @operation.apply(@left, @right) else panic("every Fact has an answer")
+}
+
+// 6 × 7 and 7 × 6 are one fact, since a cage can't tell them apart. They have the same key.
+pub fn Fact.key(self) -> Fact {
+  if @operation.combines_many and @left > @right {
+    Fact { left: @right, operation: @operation, right: @left }
+  } else {
+    self
+  }
+}
+
+// Whether a pupil uses this fact to solve a cage with this operation and these numbers.
+pub spec fn exercises(operation: Operation?, numbers: [Number], fact: Fact) -> Bool {
+  if operation != fact.operation { return false }
+  if numbers == [fact.left, fact.right] or numbers == [fact.right, fact.left] { return true }
+
+  is_double = fact.left == fact.right and numbers.size == 3 and numbers.count_of(fact.left) == 2
+  is_double and (operation == :add or (operation == :multiply and not numbers.has(0)))
+}
+
+// Returns the key of the fact that a cage exercises. A double can't fill a cage of two, so it
+// counts as the first step of a cage of three, unless a zero gives the product away.
+pub fn fact_in(operation: Operation?, numbers: [Number]) -> Fact? {
+  claim every fact: Fact {
+    exercises(operation, numbers, fact) == (result == fact.key())
+  }
+
+  chosen = try operation
+  match numbers {
+    [a, b] => (Fact.of(a, chosen, b) else Fact.of(b, chosen, a)).map(fact => fact.key())
+    [_, _, _] if not chosen.combines_many or (chosen == :multiply and numbers.has(0)) => none
+    [a, b, c] if (a == b) != (a == c) => Fact.of(a, chosen, a)
+    [a, b, c] if b == c and a != b => Fact.of(b, chosen, b)
+    else => none
+  }
+}
+
+test "a cage of two exercises its fact, whichever way round it is" {
+  expect fact_in(:multiply, [7, 6]) == Fact.of(6, :multiply, 7)
+  expect fact_in(:subtract, [8, 15]) == Fact.of(15, :subtract, 8)
+  expect fact_in(:divide, [6, 42]) == Fact.of(42, :divide, 6)
+  expect fact_in(none, [6]) is none
+}
+
+test "a cage of three exercises only a double" {
+  expect fact_in(:multiply, [6, 2, 6]) == Fact.of(6, :multiply, 6)
+  expect fact_in(:add, [0, 7, 7]) == Fact.of(7, :add, 7)
+  expect fact_in(:multiply, [6, 0, 6]) is none
+  expect fact_in(:multiply, [6, 2, 7]) is none
+}

@@ -1,0 +1,41 @@
+// What the teacher asks for, and why some of it may be out of reach.
+import ./arithmetic { Operation }
+import ./facts { Fact }
+import ./puzzle { Numbers }
+
+pub data Lesson { facts: List<Fact>, numbers: Numbers, operations: List<Operation> }
+
+// Why a fact isn't on a sheet. All but `no_room` keep it off every sheet of the lesson.
+pub type Obstacle =
+  | not_allowed(Operation)
+  | missing_number
+  | same_number_twice
+  | only_zero
+  | no_room
+
+Obstacle is Shown {
+  fn text(self) -> Text {
+    match self {
+      :not_allowed(operation) => "{operation.noun} isn't allowed"
+      :missing_number => "needs a number that isn't in the square"
+      :same_number_twice => "a cage of two can't hold the same number twice"
+      :only_zero => "a zero in the cage would give the answer away"
+      :no_room => "no room was found"
+    }
+  }
+}
+
+// Returns what keeps a fact out of every puzzle for this lesson, if anything does.
+pub fn Lesson.obstacle(self, fact: Fact) -> Obstacle? {
+  if not @operations.has(fact.operation) { return :not_allowed(fact.operation) }
+  is_double = fact.left == fact.right
+  if is_double and not fact.operation.combines_many { return :same_number_twice }
+  if not @numbers.has(fact.left) or not @numbers.has(fact.right) { return :missing_number }
+  if is_double and fact.operation == :multiply {
+    if fact.left == 0 or @numbers.all(number => number == 0 or number == fact.left) {
+      return :only_zero
+    }
+  }
+
+  none
+}
