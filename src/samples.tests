@@ -1,6 +1,7 @@
 // Small puzzles for the tests to share.
 import ./arithmetic { Number, Operation }
 import ./puzzle { Cage, Cell, Puzzle, Square }
+import ./sheet { Sheet }
 
 pub fn cage(operation: Operation?, result: Int, places: [(Size, Size)]) -> Cage {
   Cage { cells: places.map(((row, column)) => Cell { row, column }), operation, result }
@@ -20,4 +21,8 @@ pub fn small_puzzle() -> Puzzle {
   ]
 
   Puzzle { numbers: [2, 6, 7], cages }
+}
+
+pub fn small_sheet() -> Sheet {
+  Sheet.of(small_puzzle(), [:multiply, :subtract]) else panic("the sample is a good puzzle")
 }
