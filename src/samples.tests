@@ -1,5 +1,7 @@
 // Small puzzles for the tests to share.
 import ./arithmetic { Number, Operation }
+import ./lesson { Lesson }
+import ./notation
 import ./puzzle { Cage, Cell, Puzzle, Square }
 import ./sheet { Sheet }
 
@@ -26,3 +28,13 @@ pub fn small_puzzle() -> Puzzle {
 pub fn small_sheet() -> Sheet {
   Sheet.of(small_puzzle(), [:multiply, :subtract]) else panic("the sample is a good puzzle")
 }
+
+pub fn lesson_of(facts: Str, numbers: Str, operations: Str) -> Lesson {
+  Lesson {
+    facts: notation.read_facts(facts, 12),
+    numbers: notation.read_numbers(numbers),
+    operations: notation.read_operations(operations),
+  }
+}
+
+pub fn small_lesson(facts: Str) -> Lesson { lesson_of(facts, "2,6,7", "x,-") }

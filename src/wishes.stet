@@ -1,0 +1,67 @@
+// Scores cages by how well they serve a lesson. The searches only propose puzzles, so a change here
+// can make a sheet dull, but never wrong.
+import ./facts { Fact }
+import ./lesson { Lesson }
+import ./puzzle { Cage, Square }
+import ./tally { fact_of }
+
+// A fact's first cage is worth more than anything that it could cost, and far more if no sheet has
+// had it yet. Further cages of it are worth less and less.
+const first_cage_points = 100
+const unseen_points = 100
+const second_cage_points = 36
+
+const given_number_cost = 30
+const three_cell_cost = 5
+const max_easy_product = 60
+const max_product_cost = 50
+
+// The lesson's facts that a puzzle could have, by key, each with the number of sheets that had it.
+pub type Wishes { sheets_with: Map<Fact, Size> }
+
+pub fn Wishes.of(lesson: Lesson) -> Wishes {
+  within_reach = lesson.facts.filter(fact => lesson.obstacle(fact) is none)
+  Wishes { sheets_with: Map.of(within_reach, fact => (fact.key(), 0)) }
+}
+
+// Notes that a sheet has this fact, so that later sheets favor the others.
+pub fn Wishes.note_granted(edit self, fact: Fact) {
+  if edit @sheets_with.get(fact.key()) is some(count) { count += 1 }
+}
+
+// Returns the key of the fact that the cage exercises, if it's one that's wished for.
+pub fn Wishes.granted_by(self, cage: Cage, square: Square) -> Fact? {
+  fact = try fact_of(cage, square)
+  if @sheets_with.has(fact) { fact } else { none }
+}
+
+// Returns the points for having this many cages of a wished-for fact.
+pub fn Wishes.points(self, fact: Fact, cages: Int) -> Int {
+  sheets = @sheets_with.get(fact) else panic("only wishes are scored")
+  var points = first_cage_points + unseen_points / (1 + sheets)
+  for repeat in 1..cages { points += second_cage_points / repeat }
+  points
+}
+
+// A number that's given away practices nothing, and a large product of three is beyond the class.
+pub fn cost(cage: Cage) -> Int {
+  match cage.cells.size {
+    1 => given_number_cost
+    2 => 0
+    _ if cage.operation == :multiply and cage.result > max_easy_product => {
+      three_cell_cost + min((cage.result - max_easy_product) / 6, max_product_cost)
+    }
+    else => three_cell_cost
+  }
+}
+
+pub fn Wishes.score(self, cages: [Cage], square: Square) -> Int {
+  var counts = Map<Fact, Int>(), score = 0
+  for cage in cages {
+    score -= cost(cage)
+    if @granted_by(cage, square) is some(fact) { counts.increment(fact) }
+  }
+
+  for fact, count in counts { score += @points(fact, count) }
+  score
+}
