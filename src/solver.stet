@@ -56,8 +56,7 @@ fn Marks.cross_out_clashes(edit self, cells: [Cell], fillings: [Filling], cell: 
 }
 
 // Crosses out each mark, in the cage or in line with it, that no way of filling the cage allows.
-fn Marks.apply_cage(edit self, cage: Cage) {
-  fillings = @fillings(cage)
+fn Marks.apply_cage(edit self, cage: Cage, fillings: [Filling]) {
   for caged in cage.cells {
     for i in 0..@rows.size {
       @cross_out_clashes(cage.cells, fillings, Cell { row: caged.row, column: i })
@@ -95,9 +94,16 @@ pub fn solve(puzzle: Puzzle) -> Square? {
   if not puzzle.cages.all(cage => cage.cells.all(cell => cell.is_inside(side))) { return none }
 
   var marks = Marks { rows: List.filled(side, List.filled(side, puzzle.numbers)) }
+  var ways_applied = List<Size?>.filled(puzzle.cages.size, none)
   loop {
     before = marks.count()
-    for cage in puzzle.cages { marks.apply_cage(cage) }
+    for at, cage in puzzle.cages {
+      // A cage has nothing new to say until it has lost a filling.
+      fillings = marks.fillings(cage)
+      if ways_applied[at] != fillings.size { marks.apply_cage(cage, fillings) }
+      ways_applied[at] = fillings.size
+    }
+
     for row in 0..side {
       for column in 0..side { marks.apply_only_place(Cell { row, column }) }
     }

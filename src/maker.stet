@@ -1,0 +1,53 @@
+// Makes a lesson's sheets, one after another.
+import random { Rng }
+import ./caging
+import ./lesson { Lesson }
+import ./puzzle { Puzzle, Square }
+import ./sheet { Sheet }
+import ./squares
+import ./tally { Tally }
+import ./wishes { Wishes }
+
+// How hard to search for each sheet: how many squares to try, and how long to spend caging each.
+pub data Effort { squares: Int, steps_per_cell: Size } where squares >= 1
+
+// A large square is slow to cage, but has so much room that one is about as good as another.
+pub fn Effort.usual(side: Size) -> Effort {
+  Effort { squares: if side <= 7 { 6 } else if side <= 9 { 3 } else { 1 }, steps_per_cell: 100 }
+}
+
+// Pupils who sit together shouldn't have the same answer, unless it's the only way to fit a fact.
+const repeated_answer_cost = 60
+
+pub type Maker { lesson: Lesson, effort: Effort, rng: Rng, wishes: Wishes, answers: Set<Square> }
+
+pub fn Maker.new(lesson: Lesson, seed: Int, effort: Effort) -> Maker {
+  Maker { lesson, effort, rng: random.new(seed), wishes: Wishes.of(lesson), answers: Set() }
+}
+
+fn Maker.attempt(edit self) -> Sheet {
+  square = squares.promising_square(@lesson.numbers, @lesson.operations, @wishes, edit @rng)
+  steps = @effort.steps_per_cell * @lesson.numbers.size * @lesson.numbers.size
+  cages = caging.find_cages(square, @lesson, @wishes, steps, edit @rng)
+  Sheet.of(Puzzle { numbers: @lesson.numbers, cages }, @lesson.operations) else {
+    panic("the search proposed a puzzle that breaks a rule")
+  }
+}
+
+fn Maker.score(self, sheet: Sheet) -> Int {
+  repeat_cost = if @answers.has(sheet.answer) { repeated_answer_cost } else { 0 }
+  @wishes.score(sheet.puzzle.cages, sheet.answer) - repeat_cost
+}
+
+// Returns a new sheet, which favors the facts that the sheets so far have had least.
+pub fn Maker.next_sheet(edit self) -> Sheet {
+  var best = @attempt()
+  for _ in 1..@effort.squares {
+    trial = @attempt()
+    if @score(trial) > @score(best) { best = trial }
+  }
+
+  @answers.add(best.answer)
+  for line in Tally.of(best, @lesson.facts).requested { @wishes.note_granted(line.fact) }
+  best
+}

@@ -1,0 +1,59 @@
+import ./arithmetic { Number, Operation }
+import ./facts { Fact }
+import ./model
+import ./puzzle { Numbers }
+import ./samples { lesson_of }
+
+fn sheets_for(lesson: Lesson, count: Size, seed: Int) -> List<Sheet> {
+  var maker = Maker.new(lesson, seed, Effort.usual(lesson.numbers.size))
+  List.filled_by(count, _ => maker.next_sheet())
+}
+
+// Numbers this small often share sums and products, which is what makes a second solution.
+type Small = Int where 0 <= it <= 12
+
+test "any lesson gets a puzzle that a plain search finds one solution for" (
+  first: Small,
+  more: (Small, Small, Small, Small),
+  operations: List<Operation>,
+  seed: u8,
+) {
+  picked: List<Number> = [first, more.0, more.1, more.2, more.3]
+  numbers = Numbers.of(Set.of(picked).into_list()) else return
+  facts = operations.flat_map(operation => numbers.filter_map(n => Fact.of(n, operation, first)))
+  effort = Effort { squares: 1, steps_per_cell: 10 }
+  var maker = Maker.new(Lesson { facts, numbers, operations }, seed, effort)
+  sheet = maker.next_sheet()
+
+  expect sheet.puzzle.numbers == numbers and sheet.allowed == operations
+  expect model.all_solutions(sheet.puzzle) == [sheet.answer]
+}
+
+test "most of a sheet for the 6 and 7 times tables practices them" {
+  lesson = lesson_of("6x,7x", "3,4,6,7,8", "x")
+  sheet = sheets_for(lesson, 1, each(1, 2, 3))[0]
+  requested = Tally.of(sheet, lesson.facts).requested
+
+  expect model.all_solutions(sheet.puzzle) == [sheet.answer]
+  expect requested.size >= 7  // Nine are within reach.
+  expect 2 * requested.sum(line => line.cages) > sheet.puzzle.cages.size
+  expect sheet.puzzle.cages.count(cage => cage.operation is none) <= 2
+}
+
+test "later sheets work in the facts that the first had no room for" {
+  lesson = lesson_of("6x,7x", "3,4,6,7", "x")
+  tallies = sheets_for(lesson, 3, each(1, 2, 3)).map(sheet => Tally.of(sheet, lesson.facts))
+  within_reach = lesson.facts.filter(fact => lesson.obstacle(fact) is none)
+
+  expect within_reach.any(fact => tallies[0].left_out.has(fact))
+  expect within_reach.all(fact => tallies.any(tally => not tally.left_out.has(fact)))
+}
+
+test "a set of sheets has different answers, and its seed makes it again" {
+  lesson = lesson_of("6x,7x", "3,4,6,7", "x")
+  puzzles = sheets_for(lesson, 4, 1).map(sheet => sheet.puzzle)
+
+  expect Set.of(sheets_for(lesson, 4, 1).map(sheet => sheet.answer)).size == 4
+  expect sheets_for(lesson, 4, 1).map(sheet => sheet.puzzle) == puzzles
+  expect sheets_for(lesson, 1, 2)[0].puzzle != puzzles[0]
+}
