@@ -1,5 +1,4 @@
-// A puzzle that's fit to hand out. Pages are only drawn from a Sheet, and only this module makes
-// one.
+// A puzzle that's fit to hand out. Only this module makes one.
 import ./arithmetic { Operation }
 import ./puzzle { Cage, Cell, Puzzle, Square, is_one_piece, solves }
 import ./solver
