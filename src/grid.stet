@@ -1,7 +1,7 @@
 // Draws a puzzle's grid: thin lines between cells, thick walls between cages, and the labels.
 import markup { Html }
-import ./drawing { bold, page_width, size_to_fit }
-import ./puzzle { Cage, Cell, Puzzle, all_cells }
+import ./drawing { bold, centered, page_width, size_to_fit }
+import ./puzzle { Cage, Cell, Puzzle, Square, all_cells }
 
 // The grid is drawn with cells of this size, and then scaled.
 const unit = 100
@@ -37,18 +37,35 @@ fn label(cage: Cage) -> Html {
   bold(cage.label(), first.column * unit + 8, first.row * unit + 5 + size, size)
 }
 
+fn numbers(answer: Square) -> List<Html> {
+  all_cells(answer.rows.size).map(cell => {
+    number = "{answer.at(cell)}"
+    size = size_to_fit(number, unit - 16, 46)
+    centered(number, cell.column * unit + unit / 2, cell.row * unit + 60 + size / 3, size)
+  })
+}
+
 // Draws the grid in the middle of the page, `size` wide and high.
-pub fn draw(puzzle: Puzzle, top: Int, size: Int) -> Html {
+pub fn draw(
+  puzzle: Puzzle,
+  top: Int,
+  size: Int,
+  answer: Square? = none,
+  shaded: [Cell] = [],
+) -> Html {
+  filled_in = if answer is some(square) { numbers(square) } else { List<Html>() }
   extent = puzzle.side() * unit
   """
     <svg x='{(page_width - size) / 2}' y='{top}' width='{size}' height='{size}'
     viewBox='{-rim} {-rim} {extent + 2 * rim} {extent + 2 * rim}'>
+    <g class='shaded' fill='#e2e2e2'>
+    {shaded.map(cell => cell_box(cell))}</g>
     <g fill='none' stroke='#999'>
     {all_cells(puzzle.side()).map(cell => cell_box(cell))}</g>
     <g fill='none' stroke='black' stroke-width='5' stroke-linecap='square'>
     <rect width='{extent}' height='{extent}'/>
     {puzzle.cages.flat_map(cage => walls(cage, puzzle.side()))}</g>
-    {puzzle.cages.map(cage => label(cage))}</svg>
+    {puzzle.cages.map(cage => label(cage))}{filled_in}</svg>
 
     """
 }

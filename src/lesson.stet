@@ -39,3 +39,8 @@ pub fn Lesson.obstacle(self, fact: Fact) -> Obstacle? {
 
   none
 }
+
+// Groups facts that were left out by the reason for it, in the order that the reasons come up.
+pub fn Lesson.by_obstacle(self, left_out: [Fact]) -> Map<Obstacle, List<Fact>> {
+  left_out.group_by(fact => @obstacle(fact) else :no_room)
+}
