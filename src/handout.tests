@@ -1,4 +1,3 @@
-import ./lesson { Lesson }
 import ./maker { Effort, Maker }
 import ./pictures { attribute, grid_of, texts, writings }
 import ./puzzle { Cell, all_cells }
