@@ -36,6 +36,7 @@ test "most of a sheet for the 6 and 7 times tables practices them" {
 
   expect model.all_solutions(sheet.puzzle) == [sheet.answer]
   expect requested.size >= 7  // Nine are within reach.
+  expect requested.any(line => "{line.fact}" == "6 × 7")
   expect 2 * requested.sum(line => line.cages) > sheet.puzzle.cages.size
   expect sheet.puzzle.cages.count(cage => cage.operation is none) <= 2
 }

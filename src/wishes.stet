@@ -17,7 +17,7 @@ const max_easy_product = 60
 const max_product_cost = 50
 
 // The lesson's facts that a puzzle could have, by key, each with the number of sheets that had it.
-pub type Wishes { sheets_with: Map<Fact, Size> }
+pub type Wishes { sheets_with: Map<Fact, Size>, is_first_sheet: Bool = true }
 
 pub fn Wishes.of(lesson: Lesson) -> Wishes {
   within_reach = lesson.facts.filter(fact => lesson.obstacle(fact) is none)
@@ -27,6 +27,7 @@ pub fn Wishes.of(lesson: Lesson) -> Wishes {
 // Notes that a sheet has this fact, so that later sheets favor the others.
 pub fn Wishes.note_granted(edit self, fact: Fact) {
   if edit @sheets_with.get(fact.key()) is some(count) { count += 1 }
+  @is_first_sheet = false
 }
 
 // Returns the key of the fact that the cage exercises, if it's one that's wished for.
@@ -38,7 +39,11 @@ pub fn Wishes.granted_by(self, cage: Cage, square: Square) -> Fact? {
 // Returns the points for having this many cages of a wished-for fact.
 pub fn Wishes.points(self, fact: Fact, cages: Int) -> Int {
   sheets = @sheets_with.get(fact) else panic("only wishes are scored")
-  var points = first_cage_points + unseen_points / (1 + sheets)
+
+  // A double takes two of a number's few cells, so it waits its turn. Otherwise 6 × 6 and 7 × 7
+  // together would push 6 × 7 off the first sheet.
+  is_waiting = @is_first_sheet and fact.left == fact.right
+  var points = first_cage_points + if is_waiting { 0 } else { unseen_points / (1 + sheets) }
   for repeat in 1..cages { points += second_cage_points / repeat }
   points
 }

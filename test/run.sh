@@ -10,7 +10,7 @@ expect_text() {
 test "$(ls week3 | tr '\n' ' ')" = 'key-1.svg key-2.svg sheet-1.svg sheet-2.svg '
 expect_text printed "6 × 1, 6 × 2, 6 × 5,"
 expect_text week3/sheet-1.svg 'Write 3, 4, 6, 7 and 8 once in every row and every column.'
-expect_text week3/key-1.svg '7 × 8 = 56'
+expect_text week3/key-1.svg '6 × 7 = 42'
 
 # The largest square, with the largest numbers.
 "$PROGRAM" --facts 9998x9999,9999-9990 --numbers 9988-9999 --seed 1 --out large > printed
