@@ -10,7 +10,7 @@ import ./tally { Line, Tally, fact_of }
 
 const grid_top = 96
 const largest_cell = 100
-const smallest_cell = 38
+const smallest_cell = 30
 const font_size = 14
 const line_height = 22
 const footer_height = 40
@@ -42,7 +42,8 @@ fn add_heading(edit flow: Flow, text: Str) {
 fn add_tally(edit flow: Flow, heading: Str, lines: [Line]) {
   widest = lines.map(line => text_width(equation(line), font_size)).max() else return
   most = lines.map(line => line.cages).max() else return
-  column_width = widest + 30 + most.ceil_div(5) * bundle_width + 24
+  marks_width = most / 5 * bundle_width + most % 5 * mark_width + 2
+  column_width = widest + marks_width + 56
   columns = inner_width / column_width
   rows = lines.size.ceil_div(columns)
 
@@ -51,8 +52,8 @@ fn add_tally(edit flow: Flow, heading: Str, lines: [Line]) {
     x = margin + at / rows * (inner_width / columns)
     y = flow.bottom + (at % rows + 1) * line_height
     flow.parts.push(plain(equation(line), x, y, font_size))
-    flow.parts.push(bold("{line.cages}", x + widest + 6, y, font_size))
-    flow.parts += tally_marks(line.cages, x + widest + 30, y)
+    flow.parts += tally_marks(line.cages, x + widest + 8, y)
+    flow.parts.push(plain("({line.cages})", x + widest + 8 + marks_width, y, font_size))
   }
 
   flow.bottom += rows * line_height

@@ -20,8 +20,8 @@ test "the key has the answer in its cells" {
 test "the key tallies each fact, and says why the rest were left out" {
   expect below_grid(key_for(small_lesson("7x6,6x6,6x2,6x8,6x9,6+7"))).join("|")
     == [
-      "Cages for each fact that you asked for (shaded)|7 × 6 = 42|1|6 × 6 = 36|1",
-      "Cages for other facts|7 − 2 = 5|1|2 × 7 = 14|1",
+      "Cages for each fact that you asked for (shaded)|7 × 6 = 42|(1)|6 × 6 = 36|(1)",
+      "Cages for other facts|7 − 2 = 5|(1)|2 × 7 = 14|(1)",
       "Couldn't be worked in",
       "6 × 2 (no room was found)",
       "6 × 8, 6 × 9 (needs a number that isn't in the square)",

@@ -5,7 +5,7 @@ import cli
 import io
 import system
 import ./answer_key
-import ./arithmetic { Number }
+import ./arithmetic { max_number }
 import ./drawing { Heading }
 import ./handout
 import ./lesson { Lesson }
@@ -15,7 +15,7 @@ import ./sheet { Sheet }
 import ./tally { Tally }
 
 type SheetCount = Int where it >= 1
-type TableEnd = Number where it >= 1
+type TableEnd = Int where 1 <= it <= max_number
 
 // Makes arithmetic cage puzzles that practice the facts you name, each with a key, as SVG pages.
 data Options {
