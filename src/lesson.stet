@@ -1,9 +1,16 @@
 // What the teacher asks for, and why some of it may be out of reach.
-import ./arithmetic { Operation }
+import ./arithmetic { Operation, result_of }
 import ./facts { Fact }
 import ./puzzle { Numbers }
 
 pub data Lesson { facts: List<Fact>, numbers: Numbers, operations: List<Operation> }
+
+// Whether any cage can be made. Division alone makes none of 2, 3 and 7, for example.
+pub fn Lesson.has_cages(self) -> Bool {
+  @operations.any(operation => {
+    @numbers.any(a => @numbers.any(b => a != b and result_of(operation, [a, b]) is not none))
+  })
+}
 
 // Why a fact isn't on a sheet. All but `no_room` keep it off every sheet of the lesson.
 pub type Obstacle =

@@ -45,7 +45,12 @@ fn read_lesson(options: Options) -> Lesson {
     Set.of(facts.map(fact => fact.operation)).into_list()
   }
 
-  Lesson { facts, numbers, operations }
+  lesson = Lesson { facts, numbers, operations }
+  if not lesson.has_cages() {
+    fail Mistake { message: "none of these numbers divides another, so no cage can be made" }
+  }
+
+  lesson
 }
 
 // The old key goes first, so that a run that's cut short never leaves it beside the new sheet.

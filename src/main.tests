@@ -80,6 +80,11 @@ test "a mistake is explained, and nothing is saved" with scenarios {
       stderr: "cages: a square needs from 2 to 12 numbers, not 1\n",
     }
 
+    expect run_command("--facts 6/ --numbers 2,3,7 --out out") == CommandResult {
+      exit_code: 2,
+      stderr: "cages: none of these numbers divides another, so no cage can be made\n",
+    }
+
     expect run_command("{small} --sheets 0").exit_code == 2
     expect run_command("{small} --up-to 0").exit_code == 2
     expect run_command("--facts 6x --out out").exit_code == 2

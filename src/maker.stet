@@ -9,7 +9,7 @@ import ./tally { Tally }
 import ./wishes { Wishes }
 
 // How hard to search for each sheet: how many squares to try, and how long to spend caging each.
-pub data Effort { squares: Int, steps_per_cell: Size } where squares >= 1
+pub data Effort { squares: Int, steps_per_cell: Size } where squares >= 1, steps_per_cell >= 1
 
 // A large square is slow to cage, but has so much room that one is about as good as another.
 pub fn Effort.usual(side: Size) -> Effort {
@@ -45,6 +45,12 @@ pub fn Maker.next_sheet(edit self) -> Sheet {
   for _ in 1..@effort.squares {
     trial = @attempt()
     if @score(trial) > @score(best) { best = trial }
+  }
+
+  // If few numbers go together, a square may have none of them side by side. Its sheet would be
+  // the answer, written out.
+  while @lesson.has_cages() and best.puzzle.cages.all(cage => cage.operation is none) {
+    best = @attempt()
   }
 
   @answers.add(best.answer)

@@ -58,3 +58,11 @@ test "a set of sheets has different answers, and its seed makes it again" {
   expect sheets_for(lesson, 4, 1).map(sheet => sheet.puzzle) == puzzles
   expect sheets_for(lesson, 1, 2)[0].puzzle != puzzles[0]
 }
+
+test "a sheet is never just its answer, even if only one pair of numbers makes a cage" {
+  lesson = lesson_of("9/3", "2,4,5,7", "/")
+  var maker = Maker.new(lesson, 1, Effort { squares: 1, steps_per_cell: 1 })
+  for _ in 0..50 {
+    expect maker.next_sheet().puzzle.cages.any(cage => cage.cells.size > 1)
+  }
+}
