@@ -9,6 +9,9 @@ pub type Sheet {
   pub readonly allowed: List<Operation>,
 }
   claim solves(@answer, @puzzle)
+  claim every other: Square {
+    if solves(other, @puzzle) { other == @answer }
+  }
   claim every cage in @puzzle.cages {
     if cage.operation is some(operation) { @allowed.has(operation) } else { cage.cells.size == 1 }
   }
