@@ -27,6 +27,10 @@ test "any lesson gets a puzzle that a plain search finds one solution for" (
 
   expect sheet.puzzle.numbers == numbers and sheet.allowed == operations
   expect model.all_solutions(sheet.puzzle) == [sheet.answer]
+
+  // What's said to be out of reach never turns up.
+  tally = Tally.of(sheet, facts)
+  for line in tally.requested + tally.others { expect maker.lesson.obstacle(line.fact) is none }
 }
 
 test "most of a sheet for the 6 and 7 times tables practices them" {

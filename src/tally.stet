@@ -29,6 +29,36 @@ fn line_for(sheet: Sheet, fact: Fact) -> Line {
   Line { fact, cages: sheet.puzzle.cages.count(cage => fact_of(cage, sheet.answer) == fact.key()) }
 }
 
+// Returns the facts that the sheet's cages exercise, each once.
+fn facts_on(sheet: Sheet) -> List<Fact> {
+  claim every fact: Fact {
+    if cages_exercising(sheet, fact) > 0 { result.has(fact.key()) }
+  }
+
+  var found = List<Fact>()
+  for cage in sheet.puzzle.cages {
+    if fact_of(cage, sheet.answer) is some(fact) { found.push_unique(fact) }
+  }
+
+  found.sort_by(fact => (Int(fact.operation), fact.left, fact.right))
+  found
+}
+
+// Returns a line for each of these facts that the sheet exercises.
+fn lines_for(sheet: Sheet, facts: [Fact]) -> List<Line> {
+  claim every line in result {
+    line.cages > 0 and line.cages == cages_exercising(sheet, line.fact)
+  }
+
+  claim every fact in facts {
+    if cages_exercising(sheet, fact) > 0 {
+      any line in result { line.fact == fact }
+    }
+  }
+
+  facts.map(fact => line_for(sheet, fact)).filter(line => line.cages > 0)
+}
+
 pub fn Tally.of(sheet: Sheet, requested: [Fact]) -> Tally {
   claim every line in result.requested + result.others {
     line.cages > 0 and line.cages == cages_exercising(sheet, line.fact)
@@ -41,18 +71,18 @@ pub fn Tally.of(sheet: Sheet, requested: [Fact]) -> Tally {
     result.left_out.has(fact) or any line in result.requested { line.fact == fact }
   }
 
-  var tally = Tally { requested: [], others: [], left_out: [] }
-  for fact in requested {
-    line = line_for(sheet, fact)
-    if line.cages > 0 { tally.requested.push(line) } else { tally.left_out.push(fact) }
+  // Nor does any that the sheet exercises.
+  claim every fact: Fact {
+    if cages_exercising(sheet, fact) > 0 {
+      (any line in result.requested { line.fact.key() == fact.key() })
+        or any line in result.others { line.fact == fact.key() }
+    }
   }
 
-  var listed = Set.of(requested.map(fact => fact.key()))
-  for cage in sheet.puzzle.cages {
-    fact = fact_of(cage, sheet.answer) else continue
-    if listed.add(fact) { tally.others.push(line_for(sheet, fact)) }
+  unasked = facts_on(sheet).filter(key => not requested.any(fact => fact.key() == key))
+  Tally {
+    requested: lines_for(sheet, requested),
+    others: lines_for(sheet, unasked),
+    left_out: requested.filter(fact => line_for(sheet, fact).cages == 0),
   }
-
-  tally.others.sort_by(line => (Int(line.fact.operation), line.fact.left, line.fact.right))
-  tally
 }
