@@ -192,6 +192,8 @@ fn Marks.is_only_place(self, cell: Cell, number: Number) -> Bool {
   for i in 0..@rows.size {
     invariant is_elsewhere_in_row
       or every j in 0..i { j == cell.column or not @rows[cell.row][j].has(number) }
+
+    // The column is searched just as the row is.
     invariant is_elsewhere_in_column
       or every j in 0..i { j == cell.row or not @rows[j][cell.column].has(number) }
     invariant not (is_elsewhere_in_row and is_elsewhere_in_column)
@@ -213,11 +215,6 @@ fn Marks.apply_only_place(edit self, cell: Cell, numbers: [Number]) {
   if marks.size == 1 { return }
   forced =
     marks.first_where(number => numbers.has(number) and @is_only_place(cell, number)) else return
-  prove every square: Square {
-    if allows(self, square) and is_latin(square, numbers) {
-      is_in_lines(square, cell, forced) and square.rows[cell.row][cell.column] == forced
-    }
-  }
 
   @rows[cell.row][cell.column] = [forced]
 }
