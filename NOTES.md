@@ -19,3 +19,16 @@
 5. Every cell is in one cage, and each cage is in one piece.
 6. The key's tally is true, and each fact that I asked for is either in it or listed as left out.
 7. The pupil's sheet shows the whole puzzle, and none of the answer.
+
+## Other rules
+- A cage has at most three cells. Only sums and products have three.
+- 6 × 7 and 7 × 6 are one fact. A fact that's named twice is kept once.
+- A double doesn't count in a product that also has a 0, since the 0 gives the answer away.
+- On the first sheet, doubles give way to the other facts.
+- "No room was found" means that the search didn't fit the fact in. Another seed or sheet may.
+- A key lists what its own sheet left out. The command prints what every sheet left out.
+- Sheets are made even if no requested fact fits. But a lesson that allows no cage at all (division
+  alone, with no number that divides another) is refused.
+- Sheets of one run avoid sharing an answer, but may when there are few squares to choose from.
+- Pages with higher numbers, from an earlier run, are left in the folder.
+- A key whose lists don't fit on the page is made longer, and nothing is cut.
