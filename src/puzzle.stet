@@ -21,8 +21,28 @@ pub fn Cell.touches(self, other: Cell) -> Bool {
   (@row - other.row).abs() + (@column - other.column).abs() == 1
 }
 
+// This is what judges `touches`, so it mustn't call it.
+spec fn share_a_side(a: Cell, b: Cell) -> Bool {
+  (a.row == b.row and (a.column + 1 == b.column or b.column + 1 == a.column))
+    or (a.column == b.column and (a.row + 1 == b.row or b.row + 1 == a.row))
+}
+
+// Whether you can walk from any of the cells to any other without leaving them. Two steps are
+// enough for a cage of three.
+pub spec fn are_joined(cells: [Cell]) -> Bool {
+  every from in cells {
+    every to in cells {
+      from == to
+        or share_a_side(from, to)
+        or any between in cells { share_a_side(from, between) and share_a_side(between, to) }
+    }
+  }
+}
+
 // Whether the cells could be a cage: up to three different cells, joined along their sides.
 pub fn is_one_piece(cells: [Cell]) -> Bool {
+  claim result == (1 <= cells.size <= 3 and cells.all_distinct(cell => cell) and are_joined(cells))
+
   match cells {
     [_] => true
     [a, b] => a.touches(b)

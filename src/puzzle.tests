@@ -21,3 +21,13 @@ test "nothing solves a cage that's off the square" {
 
 expect small_puzzle().cages.map(each_cage => each_cage.label()) == ["42×", "5−", "14×", "72×"]
 expect cage(none, 6, [(0, 0)]).label() == "6"
+
+fn is_cage(places: [(Size, Size)]) -> Bool { is_one_piece(cage(none, 0, places).cells) }
+
+test "a cage is one, two or three different cells that share sides, in any order" {
+  expect is_cage([(1, 1)]) and is_cage([(1, 1), (0, 1)])
+  expect is_cage([(0, 0), (0, 2), (0, 1)]) and is_cage([(0, 0), (1, 1), (1, 0)])
+  expect not is_cage([]) and not is_cage([(0, 0), (0, 1), (0, 2), (0, 3)])
+  expect not is_cage([(0, 1), (1, 0)]) and not is_cage([(0, 0), (0, 1), (1, 2)])
+  expect not is_cage([(0, 0), (0, 0)]) and not is_cage([(0, 0), (0, 1), (0, 0)])
+}

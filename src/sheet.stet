@@ -1,6 +1,6 @@
 // A puzzle that's fit to hand out. Only this module makes one.
 import ./arithmetic { Operation }
-import ./puzzle { Cage, Cell, Puzzle, Square, is_one_piece, solves }
+import ./puzzle { Cage, Cell, Puzzle, Square, are_joined, is_one_piece, solves }
 import ./solver
 
 pub type Sheet {
@@ -21,7 +21,9 @@ pub type Sheet {
   claim every cage in @puzzle.cages {
     if cage.operation == :divide { divides_evenly(@answer, cage) }
   }
-  claim every cage in @puzzle.cages { is_one_piece(cage.cells) }
+  claim every cage in @puzzle.cages {
+    1 <= cage.cells.size <= 3 and cage.cells.all_distinct(cell => cell) and are_joined(cage.cells)
+  }
   claim every row in 0..@puzzle.numbers.size {
     every column in 0..@puzzle.numbers.size {
       @puzzle.cages.count(cage => cage.cells.has(Cell { row, column })) == 1
