@@ -99,9 +99,14 @@ fn read_fact_or_table(item: Str, table_end: Number) -> List<Fact> {
 
 // Reads facts and whole tables, as in "6x,7x8,15-9". A fact that's named twice is kept once.
 pub fn read_facts(list: Str, table_end: Number) -> List<Fact> {
+  claim if succeeds { result.all_distinct(fact => fact.key()) }
+
   var facts = List<Fact>(), seen = Set<Fact>()
   for item in items(list) {
     for fact in read_fact_or_table(item, table_end) {
+      invariant every kept in facts { seen.has(kept.key()) }
+      invariant facts.all_distinct(kept => kept.key())
+
       if seen.add(fact.key()) { facts.push(fact) }
     }
   }

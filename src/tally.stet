@@ -35,12 +35,30 @@ fn facts_on(sheet: Sheet) -> List<Fact> {
     if cages_exercising(sheet, fact) > 0 { result.has(fact.key()) }
   }
 
+  claim every fact in result { fact.key() == fact }
+  claim result.all_distinct(fact => fact.key())
+
   var found = List<Fact>()
-  for cage in sheet.puzzle.cages {
+  for at, cage in sheet.puzzle.cages {
+    invariant every done in sheet.puzzle.cages[..at] {
+      if fact_of(done, sheet.answer) is some(fact) { found.has(fact) }
+    }
+
+    invariant every fact in found { fact.key() == fact }
+    invariant found.all_distinct(fact => fact.key())
+
     if fact_of(cage, sheet.answer) is some(fact) { found.push_unique(fact) }
   }
 
+  prove every fact: Fact {
+    if cages_exercising(sheet, fact) > 0 { found.has(fact.key()) }
+  } by {
+    prove line_for(sheet, fact).cages > 0
+  }
+
+  spec unsorted = found
   found.sort_by(fact => (Int(fact.operation), fact.left, fact.right))
+  proof permutation_distinct(unsorted, found, fact => fact.key())
   found
 }
 
@@ -55,6 +73,9 @@ fn lines_for(sheet: Sheet, facts: [Fact]) -> List<Line> {
       any line in result { line.fact == fact }
     }
   }
+
+  claim every line in result { facts.has(line.fact) }
+  claim if facts.all_distinct(fact => fact.key()) { result.all_distinct(line => line.fact.key()) }
 
   facts.map(fact => line_for(sheet, fact)).filter(line => line.cages > 0)
 }
@@ -79,7 +100,32 @@ pub fn Tally.of(sheet: Sheet, requested: [Fact]) -> Tally {
     }
   }
 
+  // Only what was asked for is called requested or left out, and none of it is among the others.
+  claim every line in result.requested { requested.has(line.fact) }
+  claim every fact in result.left_out { requested.has(fact) }
+  claim every line in result.others {
+    every fact in requested { fact.key() != line.fact.key() }
+  }
+
+  // No fact is listed twice, even as its turnaround, unless it was asked for twice.
+  claim result.others.all_distinct(line => line.fact.key())
+  claim if requested.all_distinct(fact => fact.key()) {
+    result.requested.all_distinct(line => line.fact.key())
+      and result.left_out.all_distinct(fact => fact.key())
+  }
+
   unasked = facts_on(sheet).filter(key => not requested.any(fact => fact.key() == key))
+
+  // Without this step, the proof that every fact is mentioned takes a long search.
+  prove every fact: Fact {
+    if cages_exercising(sheet, fact) > 0 {
+      cages_exercising(sheet, fact.key()) > 0
+        and (unasked.has(fact.key()) or any asked in requested {
+          asked.key() == fact.key() and cages_exercising(sheet, asked) > 0
+        })
+    }
+  }
+
   Tally {
     requested: lines_for(sheet, requested),
     others: lines_for(sheet, unasked),
