@@ -5,13 +5,13 @@ import cli
 import io
 import system
 import ./answer_key
-import ./arithmetic { max_number }
+import ./arithmetic { Operation, max_number }
 import ./drawing { Heading }
 import ./handout
 import ./lesson { Lesson }
 import ./maker { Effort, Maker }
 import ./notation { Mistake }
-import ./sheet { Sheet }
+import ./sheet { Sheet, suits }
 import ./tally { Tally }
 
 type SheetCount = Int where it >= 1
@@ -36,7 +36,32 @@ Options is cli.Cli {
   operations as "--operations LIST"
 }
 
+// Every sheet that's saved suits the lesson that was read from the command line.
+claim before save_pages(_, sheet, lesson, _) {
+  suits(sheet, lesson) and any cli.read<Options>(_, _, _, _, _) returned options {
+    read_lesson(options) returned lesson
+  }
+}
+
+claim never uses files except [io.make_folders, save_pages]
+
 fn read_lesson(options: Options) -> Lesson {
+  claim if succeeds {
+    result.facts == notation.read_facts(options.facts, options.up_to)
+      and result.facts.all_distinct(fact => fact.key())
+      and result.numbers == notation.read_numbers(options.numbers)
+  }
+
+  claim if succeeds {
+    if options.operations is some(list) {
+      result.operations == notation.read_operations(list)
+    } else {
+      every operation: Operation {
+        result.operations.has(operation) == any fact in result.facts { fact.operation == operation }
+      }
+    }
+  }
+
   facts = notation.read_facts(options.facts, options.up_to)
   numbers = notation.read_numbers(options.numbers)
   operations = if options.operations is some(list) {
@@ -55,6 +80,12 @@ fn read_lesson(options: Options) -> Lesson {
 
 // The old key goes first, so that a run that's cut short never leaves it beside the new sheet.
 fn save_pages(folder: Path, sheet: Sheet, lesson: Lesson, heading: Heading) {
+  // The only pages that it saves are this sheet's puzzle and its key.
+  claim before io.save(_, page) {
+    page == handout.draw(sheet.puzzle, heading).bytes
+      or page == answer_key.draw(sheet, lesson, heading).bytes
+  }
+
   _lock = io.lock("{folder}/")
   key: Path = "{folder}/key-{heading.sheet}.svg"
   io.remove(key)

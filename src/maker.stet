@@ -3,7 +3,7 @@ import random { Rng }
 import ./caging
 import ./lesson { Lesson }
 import ./puzzle { Puzzle, Square }
-import ./sheet { Sheet }
+import ./sheet { Sheet, suits }
 import ./squares
 import ./tally { Tally }
 import ./wishes { Wishes }
@@ -19,13 +19,23 @@ pub fn Effort.usual(side: Size) -> Effort {
 // Pupils who sit together shouldn't have the same answer, unless it's the only way to fit a fact.
 const repeated_answer_cost = 60
 
-pub type Maker { lesson: Lesson, effort: Effort, rng: Rng, wishes: Wishes, answers: Set<Square> }
+pub type Maker {
+  pub readonly lesson: Lesson,
+  effort: Effort,
+  rng: Rng,
+  wishes: Wishes,
+  answers: Set<Square>,
+}
 
 pub fn Maker.new(lesson: Lesson, seed: Int, effort: Effort) -> Maker {
+  claim result.lesson == lesson
+
   Maker { lesson, effort, rng: random.new(seed), wishes: Wishes.of(lesson), answers: Set() }
 }
 
 fn Maker.attempt(edit self) -> Sheet {
+  claim suits(result, @lesson) and @lesson == old @lesson
+
   square = squares.promising_square(@lesson.numbers, @lesson.operations, @wishes, edit @rng)
   steps = @effort.steps_per_cell * @lesson.numbers.size * @lesson.numbers.size
   cages = caging.find_cages(square, @lesson, @wishes, steps, edit @rng)
@@ -41,6 +51,8 @@ fn Maker.score(self, sheet: Sheet) -> Int {
 
 // Returns a new sheet, which favors the facts that the sheets so far have had least.
 pub fn Maker.next_sheet(edit self) -> Sheet {
+  claim suits(result, @lesson) and @lesson == old @lesson
+
   var best = @attempt()
   for _ in 1..@effort.squares {
     trial = @attempt()

@@ -1,5 +1,6 @@
 // A puzzle that's fit to hand out. Only this module makes one.
 import ./arithmetic { Operation }
+import ./lesson { Lesson }
 import ./puzzle { Cage, Cell, Puzzle, Square, are_joined, is_one_piece, solves }
 import ./solver
 
@@ -35,6 +36,13 @@ spec fn divides_evenly(answer: Square, cage: Cage) -> Bool {
   a = answer.rows[first.row][first.column]
   b = answer.rows[second.row][second.column]
   (b != 0 and a % b == 0) or (a != 0 and b % a == 0)
+}
+
+// Whether the sheet has the lesson's numbers, and only the operations that the lesson allows.
+pub spec fn suits(sheet: Sheet, lesson: Lesson) -> Bool {
+  sheet.puzzle.numbers == lesson.numbers and every cage in sheet.puzzle.cages {
+    if cage.operation is some(operation) { lesson.operations.has(operation) }
+  }
 }
 
 // Returns none if the puzzle breaks one of a Sheet's rules, or can't be solved without guessing.
