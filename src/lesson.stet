@@ -49,5 +49,11 @@ pub fn Lesson.obstacle(self, fact: Fact) -> Obstacle? {
 
 // Groups facts that were left out by the reason for it, in the order that the reasons come up.
 pub fn Lesson.by_obstacle(self, left_out: [Fact]) -> Map<Obstacle, List<Fact>> {
+  // Each fact is under its own reason and no other, and nothing is added.
+  claim every fact in left_out { result.has(@obstacle(fact) else :no_room) }
+  claim every reason, facts in result {
+    facts == left_out.filter(fact => (@obstacle(fact) else :no_room) == reason)
+  }
+
   left_out.group_by(fact => @obstacle(fact) else :no_room)
 }

@@ -7,12 +7,13 @@ import system
 import ./answer_key
 import ./arithmetic { Operation, max_number }
 import ./drawing { Heading }
+import ./facts { Fact }
 import ./handout
 import ./lesson { Lesson }
 import ./maker { Effort, Maker }
 import ./notation { Mistake }
 import ./sheet { Sheet, suits }
-import ./tally { Tally }
+import ./tally { Tally, cages_exercising }
 
 type SheetCount = Int where it >= 1
 type TableEnd = Int where 1 <= it <= max_number
@@ -93,7 +94,30 @@ fn save_pages(folder: Path, sheet: Sheet, lesson: Lesson, heading: Heading) {
   io.save(key, answer_key.draw(sheet, lesson, heading))
 }
 
+// Whether no cage of any sheet that has been saved exercises the fact.
+spec fn is_on_no_sheet(fact: Fact) -> Bool {
+  every save_pages(_, sheet, _, _) returned _ { cages_exercising(sheet, fact) == 0 }
+}
+
+fn print_left_out(lesson: Lesson, left_out: [Fact]) {
+  if not left_out.is_empty() { Console.print("Couldn't be worked in:") }
+  for obstacle, facts in lesson.by_obstacle(left_out) {
+    Console.print("  {facts.map(fact => "{fact}").join(", ")} ({obstacle})")
+  }
+}
+
 fn run(options: Options) {
+  // After the last sheet, it lists just the requested facts that are on no sheet, each once.
+  claim if succeeds { print_left_out called }
+  claim before save_pages(_, _, _, _) { print_left_out never called }
+  claim before print_left_out(lesson, listed) {
+    read_lesson(options) returned lesson
+      and listed.all_distinct(fact => fact.key())
+      and every fact: Fact {
+        listed.has(fact) == (lesson.facts.has(fact) and is_on_no_sheet(fact))
+      }
+  }
+
   lesson = read_lesson(options)
   folder = options.out.path()
   io.make_folders(folder)
@@ -102,6 +126,11 @@ fn run(options: Options) {
   var maker = Maker.new(lesson, seed, Effort.usual(lesson.numbers.size))
   var on_no_sheet = copy lesson.facts
   for number in 1..=options.sheets {
+    invariant on_no_sheet.all_distinct(fact => fact.key())
+    invariant every fact: Fact {
+      on_no_sheet.has(fact) == (lesson.facts.has(fact) and is_on_no_sheet(fact))
+    }
+
     sheet = maker.next_sheet()
     save_pages(folder, sheet, lesson, Heading { title: copy options.title, sheet: number, seed })
 
@@ -112,11 +141,7 @@ fn run(options: Options) {
     )
   }
 
-  if not on_no_sheet.is_empty() { Console.print("Couldn't be worked in:") }
-  for obstacle, facts in lesson.by_obstacle(on_no_sheet) {
-    Console.print("  {facts.map(fact => "{fact}").join(", ")} ({obstacle})")
-  }
-
+  print_left_out(lesson, on_no_sheet)
   Console.print("To make the same puzzles again, use --seed {seed}.")
 }
 
