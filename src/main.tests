@@ -3,6 +3,7 @@ import server/scenarios {
   CommandResult, check_concurrent, read_file, run_command, set_disk_fault, write_file,
 }
 import ./pictures { grid_of, texts }
+import ./requests { Request, expect_fair_pages, random_request }
 
 fn with_tool(scene: fn()) { scenarios.run(main, autostart: false, scene) }
 
@@ -37,6 +38,31 @@ test "saves each sheet with its key, and lists the facts that are on none" with 
 
     expect read_file("out/sheet-3.svg") is none
   })
+}
+
+fn expect_fair_run(request: Request, sheets: Size, seed: Int) {
+  run = run_command("{request.options()} --sheets {sheets} --seed {seed} --out out")
+  expect run.exit_code == 0 and run.stderr == ""
+  for number in 1..=sheets {
+    expect_fair_pages(request, page("sheet-{number}"), page("key-{number}"))
+  }
+}
+
+test "a pupil who solves a saved sheet gets the answer on its key" (seed: u16) with scenarios {
+  set_time_limit(120s)
+  with_tool(() => expect_fair_run(random_request(seed), 1 + seed % 3, seed))
+}
+
+test "that holds for each operation by itself" with scenarios {
+  (fact, operation) = each(
+    ("6 + 3", Operation.add),
+    ("6 − 3", Operation.subtract),
+    ("6 × 3", Operation.multiply),
+    ("6 ÷ 3", Operation.divide),
+  )
+
+  request = Request { facts: [fact], numbers: [0, 3, 6, 12], operations: [operation] }
+  with_tool(() => expect_fair_run(request, 1, 1))
 }
 
 test "a fact is listed only if no sheet has it" with scenarios {

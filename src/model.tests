@@ -1,6 +1,17 @@
 // A slow, plain solver that's written from the spec, and calls none of the program's functions.
-import ./arithmetic { Number }
+import ./arithmetic { Number, Operation }
 import ./puzzle { Cage, Puzzle, Square }
+
+// Returns none unless the answer is a whole number, from zero up.
+pub fn answer_to(left: Int, operation: Operation, right: Int) -> Int? {
+  match operation {
+    :add => left + right
+    :multiply => left * right
+    :subtract if left >= right => left - right
+    :divide if right != 0 and left / right * right == left => left / right
+    else => none
+  }
+}
 
 fn is_met(cage: Cage, values: [Int]) -> Bool {
   low = values.min() else return false
