@@ -3,7 +3,9 @@ import server/scenarios {
   CommandResult, check_concurrent, read_file, run_command, set_disk_fault, write_file,
 }
 import ./pictures { grid_of, texts }
-import ./requests { Request, expect_fair_pages, random_request }
+import ./requests {
+  Problem, Request, expect_fair_pages, expect_true_key, expect_true_report, random_request,
+}
 
 fn with_tool(scene: fn()) { scenarios.run(main, autostart: false, scene) }
 
@@ -43,24 +45,24 @@ test "saves each sheet with its key, and lists the facts that are on none" with 
 fn expect_fair_run(request: Request, sheets: Size, seed: Int) {
   run = run_command("{request.options()} --sheets {sheets} --seed {seed} --out out")
   expect run.exit_code == 0 and run.stderr == ""
-  for number in 1..=sheets {
-    expect_fair_pages(request, page("sheet-{number}"), page("key-{number}"))
+  keys = List.filled_by(sheets, at => page("key-{at + 1}"))
+  for at, key in keys {
+    expect_fair_pages(request, page("sheet-{at + 1}"), key)
+    expect_true_key(request, key)
   }
+
+  expect_true_report(request, keys, run.stdout)
 }
 
-test "a pupil who solves a saved sheet gets the answer on its key" (seed: u16) with scenarios {
+test "the keys and the printed report are true of the sheets that a pupil gets" (seed: u16)
+    with scenarios {
   set_time_limit(120s)
   with_tool(() => expect_fair_run(random_request(seed), 1 + seed % 3, seed))
 }
 
 test "that holds for each operation by itself" with scenarios {
-  (fact, operation) = each(
-    ("6 + 3", Operation.add),
-    ("6 − 3", Operation.subtract),
-    ("6 × 3", Operation.multiply),
-    ("6 ÷ 3", Operation.divide),
-  )
-
+  operation = each(Operation.all)
+  fact = Problem { left: 6, operation, right: 3 }
   request = Request { facts: [fact], numbers: [0, 3, 6, 12], operations: [operation] }
   with_tool(() => expect_fair_run(request, 1, 1))
 }

@@ -1,7 +1,7 @@
 // Reads a puzzle and its answer from what's drawn on the pages, and calls none of the program's
 // functions. A page that doesn't make sense is a panic.
 import ./arithmetic { Number, Operation }
-import ./pictures { attribute, grid_of, texts, writings }
+import ./pictures { Writing, attribute, grid_of, texts, writings }
 import ./puzzle { Cage, Cell, Numbers, Puzzle, Square }
 
 // These are written out again so that a slip in the program's own table shows.
@@ -108,4 +108,51 @@ pub fn answer_on(key: Str) -> Square {
   }))
 
   Square { rows }
+}
+
+pub fn shaded_on(svg: Str) -> Set<Cell> {
+  (_, some(rest)) = svg.cut_text("class='shaded'") else panic("the grid has no shading")
+  boxes = rest.cut_text("</g>").0.split('\n').filter(line => line.starts_with("<rect "))
+  Set.of(boxes.map(box => cell_at(attribute(box, "x"), attribute(box, "y"))))
+}
+
+// Returns what's drawn between one of the key's headings and the next. It's "" if there's no such
+// heading.
+fn section(key: Str, heading: Str) -> Str {
+  rest = key.cut_text(">{heading}</text>\n").1 else return ""
+  rest.cut_text("font-weight='bold'").0.cut_text("</g>").0.cut_last('\n').0
+}
+
+// Returns a tally's lines, such as "6 × 7 = 42 || (2)", with a bar for each mark. Each count and
+// mark has to be level with its equation, and to the right of it.
+pub fn tally_on(key: Str, heading: Str) -> List<Text> {
+  var lines = List<Text>(), start = Writing { text: "", x: 0, y: 0 }
+  for element in section(key, heading).lines() {
+    (x, y, part) = match writings(element) {
+      [equation] if equation.text.contains("=") => {
+        lines.push("{equation.text} ")
+        start = equation
+        continue
+      }
+      [count] => (count.x, count.y, " {count.text}")
+      else => (attribute(element, "x1"), attribute(element, "y1"), "|")
+    }
+
+    if x <= start.x or not (start.y - 14 < y <= start.y) { panic("out of line: {element}") }
+    lines[lines.size - 1] += part
+  }
+
+  lines
+}
+
+// Reads lists such as "6 × 8, 6 × 9 (a reason)", and returns each fact with its reason.
+pub fn facts_with_reasons(lists: Str) -> List<Text> {
+  lists.split(')').filter(list => not list.is_blank()).flat_map(list => {
+    (facts, some(reason)) = list.cut('(') else panic("no reason is given for {list}")
+    facts.split(',').map(fact => "{fact.trim()} ({reason})")
+  })
+}
+
+pub fn left_out_on(key: Str) -> List<Text> {
+  facts_with_reasons(texts(section(key, "Couldn&#39;t be worked in")).join(" "))
 }

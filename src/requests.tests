@@ -4,15 +4,25 @@ import random
 import ./arithmetic { Number, Operation }
 import ./model
 import ./pictures { grid_of, texts }
-import ./reading { answer_on, cages_on, puzzle_on, sign_of }
+import ./puzzle { Cage, Square }
+import ./reading {
+  answer_on, cages_on, facts_with_reasons, left_out_on, puzzle_on, shaded_on, sign_of, tally_on,
+}
 
-// Each fact is written as it's printed, as in "6 × 7".
-pub data Request { facts: List<Text>, numbers: List<Number>, operations: List<Operation> }
+// A fact as the teacher writes it. The program's own Fact isn't used, so that it can be judged.
+pub data Problem { left: Number, operation: Operation, right: Number }
+
+Problem is Shown {
+  fn text(self) -> Text { "{@left} {sign_of(@operation)} {@right}" }
+}
+
+pub data Request { facts: List<Problem>, numbers: List<Number>, operations: List<Operation> }
 
 pub fn Request.options(self) -> Text {
   numbers = @numbers.map(number => "{number}").join(",")
   operations = @operations.map(operation => sign_of(operation)).join(",")
-  "--facts '{@facts.join(",")}' --numbers {numbers} --operations {operations}"
+  facts = @facts.map(fact => "{fact}").join(",")
+  "--facts '{facts}' --numbers {numbers} --operations {operations}"
 }
 
 // A request with two to four small numbers, and facts that are mostly about those.
@@ -26,13 +36,13 @@ pub fn random_request(seed: Int) -> Request {
   var operations = Operation.all.filter(_ => rng.below(2) == 0)
   if operations.all(operation => operation == :divide) { operations.push(:multiply) }
 
-  var facts = List<Text>()
+  var facts = List<Problem>()
   wanted = 1 + rng.below(12)
   while facts.size < wanted {
     (left, right) = (pool[rng.below(side + 1)], pool[rng.below(side + 1)])
     operation = Operation.all[rng.below(4)]
     if model.answer_to(left, operation, right) is not none {
-      facts.push("{left} {sign_of(operation)} {right}")
+      facts.push(Problem { left, operation, right })
     }
   }
 
@@ -53,5 +63,112 @@ pub fn expect_fair_pages(request: Request, sheet: Str, key: Str) {
 
   // The pupil's grid has nothing in it but the labels, and isn't just the answer written out.
   expect texts(grid_of(sheet)).size == puzzle.cages.size
+  expect shaded_on(sheet).is_empty()
   expect puzzle.cages.any(cage => cage.operation is not none)
+}
+
+// A sum or a product has its smaller number first, so that a fact equals its turnaround.
+fn Problem.usual_form(self) -> Problem {
+  if @operation is :subtract | :divide { return self }
+  Problem { left: min(@left, @right), operation: @operation, right: max(@left, @right) }
+}
+
+// Returns the fact that a cage exercises, by the rules in README.md and NOTES.md.
+fn problem_in(cage: Cage, answer: Square) -> Problem? {
+  operation = try cage.operation
+  match cage.cells.map(cell => answer.rows[cell.row][cell.column]).sorted() {
+    [low, high] if operation == :subtract or (operation == :divide and low > 0) => {
+      Problem { left: high, operation, right: low }
+    }
+    [low, high] => Problem { left: low, operation, right: high }
+    [0, _, _] if operation == :multiply => none
+    [low, middle, high] if middle == low or middle == high => {
+      Problem { left: middle, operation, right: middle }
+    }
+    else => none
+  }
+}
+
+// Returns a fact for each cage that exercises one.
+fn problems_on(key: Str) -> List<Problem> {
+  answer = answer_on(key)
+  cages_on(key).filter_map(cage => problem_in(cage, answer))
+}
+
+fn Request.has(self, problem: Problem) -> Bool { @facts.any(fact => fact.usual_form() == problem) }
+
+// A fact that's named twice is kept as it was first written.
+fn Request.distinct_facts(self) -> List<Problem> {
+  @facts.group_by(fact => fact.usual_form()).map((_, same) => same[0])
+}
+
+fn Request.reason_to_omit(self, fact: Problem) -> Text {
+  if not @operations.has(fact.operation) {
+    noun = ["addition", "subtraction", "multiplication", "division"][Int(fact.operation)]
+    return "{noun} isn't allowed"
+  }
+
+  is_double = fact.left == fact.right
+  can_avoid_zero = fact.left != 0 and @numbers.any(third => third != 0 and third != fact.left)
+  if is_double and fact.operation is :subtract | :divide {
+    "a cage of two can't hold the same number twice"
+  } else if not (@numbers.has(fact.left) and @numbers.has(fact.right)) {
+    "needs a number that isn't in the square"
+  } else if is_double and fact.operation == :multiply and not can_avoid_zero {
+    "a zero in the cage would give the answer away"
+  } else {
+    "no room was found"
+  }
+}
+
+// Returns the requested facts that aren't among these, each with its reason, sorted.
+fn Request.omissions(self, found: [Problem]) -> List<Text> {
+  omitted = @distinct_facts().filter(fact => not found.has(fact.usual_form()))
+  omitted.map(fact => "{fact} ({@reason_to_omit(fact)})").sorted()
+}
+
+// Returns a line for each of the facts that was found, sorted.
+fn tally_lines(facts: [Problem], found: [Problem]) -> List<Text> {
+  facts
+    .filter(fact => found.has(fact.usual_form()))
+    .map(fact => {
+      count = found.count(problem => problem == fact.usual_form())
+      answer =
+        model.answer_to(fact.left, fact.operation, fact.right) else panic("{fact} has no answer")
+      "{fact} = {answer} {"|".repeat(count)} ({count})"
+    })
+    .sorted()
+}
+
+// Counts the facts in the key's own grid, and expects its lists and its shading to agree.
+pub fn expect_true_key(request: Request, key: Str) {
+  found = problems_on(key)
+  unasked = Set.of(found.filter(problem => not request.has(problem))).into_list()
+  expect tally_on(key, "Cages for each fact that you asked for (shaded)").sorted()
+    == tally_lines(request.distinct_facts(), found)
+  expect tally_on(key, "Cages for other facts").sorted() == tally_lines(unasked, found)
+  expect left_out_on(key).sorted() == request.omissions(found)
+  expect key.contains("Every fact that you asked for") == request.omissions(found).is_empty()
+
+  answer = answer_on(key)
+  wanted =
+    cages_on(key).filter(cage => problem_in(cage, answer) is some(fact) and request.has(fact))
+  expect shaded_on(key) == Set.of(wanted.flat_map(cage => copy cage.cells))
+}
+
+// Expects the command to have counted each key's facts, and listed those that are on none.
+pub fn expect_true_report(request: Request, keys: [Text], printed: Str) {
+  lines = printed.lines()
+  asked = request.distinct_facts().size
+  for at, key in keys {
+    granted = asked - request.omissions(problems_on(key)).size
+    expect lines[at]
+      == "Saved sheet-{at + 1}.svg and key-{at + 1}.svg, with {granted} of your {asked} facts."
+  }
+
+  omissions = request.omissions(keys.flat_map(key => problems_on(key)))
+  list = lines[keys.size..lines.size - 1]
+  expect list.first_items(1).join("")
+    == if omissions.is_empty() { "" } else { "Couldn't be worked in:" }
+  expect facts_with_reasons(list.last_items(max(list.size - 1, 0)).join("")).sorted() == omissions
 }
