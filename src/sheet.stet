@@ -13,6 +13,7 @@ pub type Sheet {
   claim every other: Square {
     if solves(other, @puzzle) { other == @answer }
   }
+  claim solver.needs_no_guess(@puzzle, @answer)
   claim every cage in @puzzle.cages {
     if cage.operation is some(operation) { @allowed.has(operation) } else { cage.cells.size == 1 }
   }

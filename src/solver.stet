@@ -1,10 +1,12 @@
 // Solves a puzzle as a pupil would, by crossing out pencil marks. It never guesses, so a puzzle
 // that it finishes has no second solution, and can be done in class by reasoning alone.
+part reasoning
+
 import ./arithmetic { Number, makes, result_of }
 import ./puzzle { Cage, Cell, Puzzle, Square, is_latin, meets, solves }
 
 // For each cell, the numbers that it could still hold.
-data Marks { rows: List<List<List<Number>>> }
+pub data Marks { rows: List<List<List<Number>>> }
 
 // Whether none of the square's numbers has been crossed out. The solver is right because each of
 // its steps keeps this true of every solution.
@@ -15,6 +17,27 @@ spec fn allows(marks: Marks, square: Square) -> Bool {
     and every i in 0..side {
       every j in 0..side { marks.rows[i][j].has(square.rows[i][j]) }
     }
+}
+
+// Whether `marks` has every mark that `fewer` has. The solver never guesses because each of its
+// steps keeps this true of every dead end that a pupil could reach.
+spec fn includes(marks: Marks, fewer: Marks) -> Bool {
+  has_side(marks, marks.rows.size) and has_side(fewer, marks.rows.size) and every cell: Cell {
+    every number: Number {
+      if has_mark(fewer, cell, number) { has_mark(marks, cell, number) }
+    }
+  }
+}
+
+// Whether one of the fillings leaves room for each mark.
+spec fn is_supported(marks: Marks, cells: [Cell], fillings: [Filling]) -> Bool {
+  every cell: Cell {
+    every number: Number {
+      if has_mark(marks, cell, number) {
+        any filling in fillings { leaves_room(cells, filling, cell, number) }
+      }
+    }
+  }
 }
 
 // Whether cells that are in line hold different numbers.
@@ -118,6 +141,12 @@ fn Marks.fillings(self, cage: Cage) -> List<Filling> {
     }
   }
 
+  claim every fewer: Marks {
+    every way: Filling {
+      if includes(self, fewer) and is_way(fewer, cage, way) { result.has(way) }
+    }
+  }
+
   match cage.cells {
     [_] => if Number.of(cage.result) is some(x) { [[x]] } else { [] }
     [a, b] => pairs(cage, a, b, @at(a), @at(b))
@@ -137,6 +166,8 @@ fn clashes(cells: [Cell], filling: [Number], cell: Cell, number: Number) -> Bool
     }
   }
 
+  claim if leaves_room(cells, filling, cell, number) { not result }
+
   for i, caged in cells {
     if caged == cell and filling[i] != number { return true }
     if caged.sees(cell) and filling[i] == number { return true }
@@ -154,6 +185,10 @@ fn Marks.cross_out_clashes(edit self, cells: [Cell], fillings: [Filling], cell: 
     }
   }
 
+  claim every fewer: Marks {
+    if includes(old self, fewer) and is_supported(fewer, cells, fillings) { includes(self, fewer) }
+  }
+
   @rows[cell.row][cell.column].retain(number => {
     fillings.any(filling => not clashes(cells, filling, cell, number))
   })
@@ -166,6 +201,12 @@ fn Marks.apply_cage(edit self, cage: Cage, fillings: [Filling]) {
         and has_no_repeat(square)
         and any filling in fillings { is_filled(square, cage.cells, filling) } {
       allows(self, square)
+    }
+  }
+
+  claim every fewer: Marks {
+    if includes(old self, fewer) and is_supported(fewer, cage.cells, fillings) {
+      includes(self, fewer)
     }
   }
 
@@ -187,6 +228,8 @@ fn Marks.is_only_place(self, cell: Cell, number: Number) -> Bool {
       square.rows[cell.row][cell.column] == number
     }
   }
+
+  claim if result { has_no_other_place(self, cell, number) }
 
   var is_elsewhere_in_row = false, is_elsewhere_in_column = false
   for i in 0..@rows.size {
@@ -211,6 +254,10 @@ fn Marks.apply_only_place(edit self, cell: Cell, numbers: [Number]) {
     if allows(old self, square) and is_latin(square, numbers) { allows(self, square) }
   }
 
+  claim every fewer: Marks {
+    if includes(old self, fewer) and places_are_spent(fewer, numbers) { includes(self, fewer) }
+  }
+
   marks = @at(cell)
   if marks.size == 1 { return }
   forced =
@@ -230,6 +277,8 @@ pub fn solve(puzzle: Puzzle) -> Square? {
     }
   }
 
+  claim if result is some(square) { needs_no_guess(puzzle, square) }
+
   side = puzzle.side()
   if not puzzle.cages.all(cage => cage.cells.all(cell => cell.is_inside(side))) { return none }
 
@@ -238,6 +287,10 @@ pub fn solve(puzzle: Puzzle) -> Square? {
   loop {
     invariant every other: Square {
       if solves(other, puzzle) { allows(marks, other) }
+    }
+
+    invariant every stuck: Marks {
+      if is_dead_end(stuck, puzzle) { includes(marks, stuck) }
     }
 
     before = marks.count()

@@ -18,6 +18,21 @@ test "refuses a puzzle with no solution" {
   expect solve(Puzzle { numbers: [6, 7], cages: [cage(none, 6, [(2, 0)])] }) is none
 }
 
+test "refuses a puzzle with one solution, if the two rules don't reach it" {
+  cages = [
+    cage(:add, 7, [(0, 0), (1, 0), (1, 1)]),
+    cage(:add, 5, [(0, 1), (0, 2)]),
+    cage(:add, 8, [(0, 3), (1, 3), (1, 2)]),
+    cage(:add, 7, [(2, 0), (2, 1), (3, 1)]),
+    cage(:add, 7, [(2, 2), (3, 2), (3, 3)]),
+    cage(none, 2, [(2, 3)]),
+    cage(none, 4, [(3, 0)]),
+  ]
+
+  puzzle = Puzzle { numbers: [1, 2, 3, 4], cages }
+  expect model.all_solutions(puzzle).size == 1 and solve(puzzle) is none
+}
+
 // Cuts a square into cages, in reading order, with a size and an operation for each.
 test "what it solves has that solution and no other" (cuts: List<(Bool, Operation)>) {
   answer = Square { rows: [[0, 2, 4, 6], [2, 0, 6, 4], [6, 4, 0, 2], [4, 6, 2, 0]] }
