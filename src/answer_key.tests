@@ -1,5 +1,11 @@
+import ./arithmetic { Number, Operation }
+import ./handout
+import ./maker { Effort, Maker }
 import ./pictures { attribute, grid_of, texts, writings }
-import ./samples { small_answer, small_lesson, small_sheet }
+import ./puzzle { Cage }
+import ./reading { answer_on, cages_on, puzzle_on }
+import ./requests { Problem, Request, expect_clear_layout, expect_true_key }
+import ./samples { lesson_of, small_answer, small_lesson, small_sheet }
 
 fn key_for(lesson: Lesson) -> Text {
   draw(small_sheet(), lesson, Heading { title: "Week 3", sheet: 2, seed: 99 })
@@ -55,4 +61,46 @@ test "a list too long for the page lengthens it, and loses nothing" {
   expect not svg.contains("height='250mm'")
     and key_for(small_lesson("6x,7x")).contains("height='250mm'")
   expect lesson.facts.all(fact => listed.contains("{fact}"))
+  expect_clear_layout(svg)
+}
+
+fn in_reading_order(cages: [Cage]) -> List<Cage> {
+  cages
+    .map(cage => Cage { ..cage, cells: cage.cells.sorted_by(cell => (cell.row, cell.column)) })
+    .sorted_by(cage => (cage.cells[0].row, cage.cells[0].column))
+}
+
+// These are too large for the plain search. But a Sheet is proved to have one solution, so it's
+// enough that the pages read back as that Sheet.
+test "large sheets and their keys read back as they were made" {
+  set_time_limit(120s)
+  numbers: List<Number> = [0, 2, 3, 6, 7, 12, 42, 84, 1111, 3333, 9998, 9999]
+  request = Request {
+    facts: [(7, 6), (42, 6), (6, 6), (9999, 3333), (9999, 9998)].flat_map(((left, right)) => {
+      Operation.all
+        .filter(operation => operation != :divide or left % right == 0)
+        .map(operation => Problem { left, operation, right })
+    }),
+    numbers: copy numbers[..each(5, 8, 12)],
+    operations: Operation.all,
+  }
+
+  lesson = lesson_of(
+    request.facts.map(fact => "{fact}").join(","),
+    request.numbers.map(number => "{number}").join(","),
+    "+,-,x,/",
+  )
+
+  var maker = Maker.new(lesson, 1, Effort { squares: 1, steps_per_cell: 5 })
+  sheet = maker.next_sheet()
+  heading = Heading { title: "Week 3", sheet: 1, seed: 1 }
+  (page, key) = (handout.draw(sheet.puzzle, heading), draw(sheet, lesson, heading))
+
+  expect puzzle_on(page).numbers == request.numbers
+  expect cages_on(page) == in_reading_order(sheet.puzzle.cages) and cages_on(key) == cages_on(page)
+  expect texts(grid_of(page)).size == sheet.puzzle.cages.size
+  expect answer_on(key) == sheet.answer
+  expect_true_key(request, key)
+  expect_clear_layout(page)
+  expect_clear_layout(key)
 }

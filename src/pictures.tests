@@ -8,6 +8,12 @@ pub fn attribute(tag: Str, name: Str) -> Int {
   rest.cut('\'').0.parse_digits(10) else panic("{name} isn't a number in {tag}")
 }
 
+// Returns the four numbers of the first viewBox.
+pub fn view_box(svg: Str) -> List<Int> {
+  (_, some(rest)) = svg.cut_text("viewBox='") else panic("there's no viewBox")
+  rest.cut('\'').0.words().map(word => word.to_int() else panic("{word} isn't a number"))
+}
+
 pub fn writings(svg: Str) -> List<Writing> {
   svg.split('\n').filter(line => line.starts_with("<text ")).map(line => {
     (tag, some(rest)) = line.cut('>') else panic("an open tag: {line}")

@@ -3,7 +3,7 @@
 import random
 import ./arithmetic { Number, Operation }
 import ./model
-import ./pictures { grid_of, texts }
+import ./pictures { attribute, grid_of, texts, view_box, writings }
 import ./puzzle { Cage, Square }
 import ./reading {
   answer_on, cages_on, facts_with_reasons, left_out_on, puzzle_on, shaded_on, sign_of, tally_on,
@@ -49,12 +49,40 @@ pub fn random_request(seed: Int) -> Request {
   Request { facts, numbers: copy pool[..side], operations }
 }
 
+// Expects the whole grid to be on the page, below its text and above any lists, with its walls
+// plain to see. The lists have to end above the footer.
+pub fn expect_clear_layout(svg: Str) {
+  (above, some(rest)) = svg.cut_text("<svg x=") else panic("the page has no grid")
+  (grid, some(below)) = rest.cut_text("</svg>") else panic("the grid has no end")
+  [0, 0, page_width, page_height] = view_box(above) else panic("the page has an odd view")
+  [left, top, width, height] = view_box(grid) else panic("the grid has an odd view")
+  extent = 100 * cages_on(svg).sum(cage => cage.cells.size).isqrt()
+  expect left < 0 and top < 0 and left + width > extent and top + height > extent
+  expect grid.contains("stroke='black' stroke-width='5' stroke-linecap='square'>\n<rect width=")
+
+  tag = " x={grid.cut('>').0}"
+  expect attribute(tag, "x") + attribute(tag, "width") <= page_width
+  expect writings(above).all(writing => writing.y < attribute(tag, "y"))
+
+  var bottom = attribute(tag, "y") + attribute(tag, "height")
+  if below.cut_text("</g>") is (lists, some(_)) {
+    expect lists.contains("translate(0 {bottom})")
+    expect writings(lists).all(writing => writing.y > 0 and writing.x < page_width)
+    bottom += writings(lists).map(writing => writing.y).max() else panic("the lists are empty")
+  }
+
+  footer = writings(below).last() else panic("the page has no footer")
+  expect bottom + 11 < footer.y < page_height
+}
+
 // Solves the pupil's sheet, and expects the key to have that answer and no other to exist.
 pub fn expect_fair_pages(request: Request, sheet: Str, key: Str) {
   puzzle = puzzle_on(sheet)
   expect puzzle.numbers == request.numbers.sorted()
   expect model.all_solutions(puzzle) == [answer_on(key)]
   expect cages_on(key) == puzzle.cages
+  expect_clear_layout(sheet)
+  expect_clear_layout(key)
 
   for cage in puzzle.cages {
     expect (cage.operation is none) == (cage.cells.size == 1) and cage.cells.size <= 3
