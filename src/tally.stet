@@ -1,7 +1,8 @@
 // Counts the facts that a sheet exercises.
 import ./facts { Fact, exercises, fact_in }
+import ./lesson { Lesson }
 import ./puzzle { Cage, Square }
-import ./sheet { Sheet }
+import ./sheet { Sheet, suits }
 
 pub data Line { fact: Fact, cages: Size }
 
@@ -130,5 +131,23 @@ pub fn Tally.of(sheet: Sheet, requested: [Fact]) -> Tally {
     requested: lines_for(sheet, requested),
     others: lines_for(sheet, unasked),
     left_out: requested.filter(fact => line_for(sheet, fact).cages == 0),
+  }
+}
+
+// A teacher is never told that a fact can't be done, when some sheet for the lesson could have it.
+pub proof fn obstacles_are_real(lesson: Lesson, sheet: Sheet, fact: Fact) {
+  require suits(sheet, lesson), lesson.obstacle(fact) is not none
+  claim cages_exercising(sheet, fact) == 0
+
+  prove every cage in sheet.puzzle.cages {
+    not exercises(
+      cage.operation,
+      cage.cells.map(cell => sheet.answer.rows[cell.row][cell.column]),
+      fact,
+    )
+  } by {
+    numbers = cage.cells.map(cell => sheet.answer.rows[cell.row][cell.column])
+    prove every number in numbers { lesson.numbers.has(number) }
+    prove if numbers.size == 2 { numbers[0] != numbers[1] }
   }
 }
