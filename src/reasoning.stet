@@ -113,12 +113,6 @@ pub proof fn solution_is_dead_end(puzzle: Puzzle, square: Square, marks: Marks) 
   prove has_no_repeat(square)
   prove every cage in puzzle.cages { cage_is_spent(marks, cage) } by {
     way = cage.cells.map(cell => square.rows[cell.row][cell.column])
-    prove every cell: Cell {
-      every number: Number {
-        if has_mark(marks, cell, number) { leaves_room(cage.cells, way, cell, number) }
-      }
-    }
-
     prove is_way(marks, cage, way)
   }
 
