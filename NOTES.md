@@ -17,8 +17,11 @@
 3. A puzzle uses only the operations that I allowed.
 4. Subtraction and division cages have two cells, and division always comes out even.
 5. Every cell is in one cage, and each cage is in one piece.
-6. The key's tally is true, and each fact that I asked for is either in it or listed as left out.
+6. The key's tally is true, and each fact that I asked for is either in it or listed as left out. No
+   fact is listed twice, or under the wrong heading.
 7. The pupil's sheet shows the whole puzzle, and none of the answer.
+8. Each puzzle can be solved without guessing, by the two rules in README.md.
+9. The command lists just those of my facts that are on no sheet.
 
 ## Other rules
 - A cage has at most three cells. Only sums and products have three.
