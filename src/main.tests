@@ -75,6 +75,14 @@ test "a fact is listed only if no sheet has it" with scenarios {
   })
 }
 
+test "a double gets its turn, though it takes the room of two other facts" with scenarios {
+  with_tool(() => {
+    run = run_command("--facts 5+,5- --numbers 5-8 --sheets 3 --seed 1 --out out")
+    expect run.exit_code == 0 and not run.stdout.contains("no room was found")
+    expect ["key-1", "key-2", "key-3"].any(name => texts(page(name)).has("5 + 5 = 10"))
+  })
+}
+
 test "the operations are those of the facts, unless they're given" with scenarios {
   with_tool(() => {
     options = "--facts 6x7,7-6 --numbers 2,3,6,7 --seed 1 --out out"
