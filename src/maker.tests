@@ -54,6 +54,37 @@ test "later sheets work in the facts that the first had no room for" {
   expect within_reach.all(fact => tallies.any(tally => not tally.left_out.has(fact)))
 }
 
+// Whole tables, for some of the square's numbers in some of the operations, which compete for room.
+fn crowded_lesson(edit rng: Rng) -> Lesson {
+  var pool: List<Number> = [0, 1, 2, 3, 4, 6, 8, 12]
+  rng.shuffle(edit pool)
+  numbers = pool[..2 + rng.below(3)].map(number => "{number}")
+  var signs: List<Text> = ["+", "-", "x"]
+  rng.shuffle(edit signs)
+  signs.truncate(1 + rng.below(3))
+
+  var tables = numbers[..1 + rng.below(2)].flat_map(number => signs.map(sign => number + sign))
+  if rng.below(2) == 0 and numbers[0] != "0" { tables.push("{numbers[0]}/") }
+  lesson_of(tables.join(","), numbers.join(","), "{signs.join(",")},/")
+}
+
+test "each sheet brings in a new fact, until none is left for want of room" (
+  seed: u16,
+  is_hasty: Bool,
+) {
+  set_time_limit(120s)
+  var rng = random.new(seed)
+  lesson = crowded_lesson(edit rng)
+  effort = if is_hasty { Effort { squares: 1, steps_per_cell: 2 } } else { Effort.usual(4) }
+  var maker = Maker.new(lesson, seed, effort)
+  var lacking = lesson.facts.filter(fact => lesson.obstacle(fact) is none)
+  while not lacking.is_empty() {
+    tally = Tally.of(maker.next_sheet(), lacking)
+    expect not tally.requested.is_empty()
+    lacking = tally.left_out
+  }
+}
+
 test "a set of sheets has different answers, and its seed makes it again" {
   lesson = lesson_of("6x,7x", "3,4,6,7", "x")
   puzzles = sheets_for(lesson, 4, 1).map(sheet => sheet.puzzle)
