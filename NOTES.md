@@ -22,13 +22,14 @@
 7. The pupil's sheet shows the whole puzzle, and none of the answer.
 8. Each puzzle can be solved without guessing, by the two rules in README.md.
 9. The command lists just those of my facts that are on no sheet.
+10. Each sheet has a fact of mine that no earlier sheet had, until all that can fit have had a turn.
 
 ## Other rules
 - A cage has at most three cells. Only sums and products have three.
 - 6 × 7 and 7 × 6 are one fact. A fact that's named twice is kept once.
 - A double doesn't count in a product that also has a 0, since the 0 gives the answer away.
 - On the first sheet, doubles give way to the other facts.
-- "No room was found" means that the search didn't fit the fact in. Another seed or sheet may.
+- "No room was found" means that the search didn't fit the fact in. Enough sheets always will.
 - A key lists what its own sheet left out. The command prints what every sheet left out.
 - Sheets are made even if no requested fact fits. But a lesson that allows no cage at all (division
   alone, with no number that divides another) is refused.

@@ -49,7 +49,16 @@ fn Maker.score(self, sheet: Sheet) -> Int {
   @wishes.score(sheet.puzzle.cages, sheet.answer) - repeat_cost
 }
 
-// Returns a new sheet, which favors the facts that the sheets so far have had least.
+// Whether a sheet is just its answer written out, or brings in none of the facts that are still
+// lacking. Another square can always do better, since any one cage fits among given numbers.
+fn Maker.falls_short(self, sheet: Sheet) -> Bool {
+  cages = sheet.puzzle.cages
+  (@lesson.has_cages() and cages.all(cage => cage.operation is none))
+    or @wishes.are_stalled_by(cages, sheet.answer)
+}
+
+// Returns a new sheet, which favors the facts that the sheets so far have had least. It has one
+// that they all lack, if any such fact is within reach.
 pub fn Maker.next_sheet(edit self) -> Sheet {
   claim suits(result, @lesson) and @lesson == old @lesson
 
@@ -59,11 +68,7 @@ pub fn Maker.next_sheet(edit self) -> Sheet {
     if @score(trial) > @score(best) { best = trial }
   }
 
-  // If few numbers go together, a square may have none of them side by side. Its sheet would be
-  // the answer, written out.
-  while @lesson.has_cages() and best.puzzle.cages.all(cage => cage.operation is none) {
-    best = @attempt()
-  }
+  while @falls_short(best) { best = @attempt() }
 
   @answers.add(best.answer)
   for line in Tally.of(best, @lesson.facts).requested { @wishes.note_granted(line.fact) }

@@ -5,11 +5,15 @@ import ./lesson { Lesson }
 import ./puzzle { Cage, Square }
 import ./tally { fact_of }
 
-// A fact's first cage is worth more than anything that it could cost, and far more if no sheet has
-// had it yet. Further cages of it are worth less and less.
+// A fact's first cage is worth more than anything that it could cost, and more still if few sheets
+// have had it. Further cages of it are worth less and less.
 const first_cage_points = 100
-const unseen_points = 100
+const rarity_points = 100
 const second_cage_points = 36
+
+// A fact that the sheets so far all lack outweighs the several others that it may push out. The
+// maker relies on that, since it searches again until a sheet has such a fact.
+const overdue_points = 1000
 
 const given_number_cost = 30
 const three_cell_cost = 5
@@ -36,6 +40,12 @@ pub fn Wishes.granted_by(self, cage: Cage, square: Square) -> Fact? {
   if @sheets_with.has(fact) { fact } else { none }
 }
 
+// Whether some wished-for fact is on no sheet yet, and these cages have no such fact.
+pub fn Wishes.are_stalled_by(self, cages: [Cage], square: Square) -> Bool {
+  is_new = cages.any(cage => fact_of(cage, square) is some(fact) and @sheets_with.get(fact) == 0)
+  not is_new and @sheets_with.any((_, sheets) => sheets == 0)
+}
+
 // Returns the points for having this many cages of a wished-for fact.
 pub fn Wishes.points(self, fact: Fact, cages: Int) -> Int {
   sheets = @sheets_with.get(fact) else panic("only wishes are scored")
@@ -43,7 +53,16 @@ pub fn Wishes.points(self, fact: Fact, cages: Int) -> Int {
   // A double takes two of a number's few cells, so it waits its turn. Otherwise 6 × 6 and 7 × 7
   // together would push 6 × 7 off the first sheet.
   is_waiting = @is_first_sheet and fact.left == fact.right
-  var points = first_cage_points + if is_waiting { 0 } else { unseen_points / (1 + sheets) }
+  is_overdue = not @is_first_sheet and sheets == 0
+  bonus = if is_waiting {
+    0
+  } else if is_overdue {
+    overdue_points
+  } else {
+    rarity_points / (1 + sheets)
+  }
+
+  var points = first_cage_points + bonus
   for repeat in 1..cages { points += second_cage_points / repeat }
   points
 }
