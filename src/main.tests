@@ -128,6 +128,16 @@ test "a mistake is explained, and nothing is saved" with scenarios {
   })
 }
 
+test "an option that's given twice is refused, so that neither value is lost" with scenarios {
+  options = "--facts 6x --numbers 3,4,6,7 --operations x --out out"
+  (name, value) = each(("--facts", "7x"), ("--numbers", "8,9"), ("--operations", "+"))
+  with_tool(() => {
+    refused = run_command("{options} {name} {value}")
+    expect refused.exit_code == 2 and refused.stderr.contains("{name} was given twice")
+    expect refused.stdout == "" and read_file("out/sheet-1.svg") is none
+  })
+}
+
 test "a folder that can't be made is reported" with scenarios {
   with_tool(() => {
     write_file("out", "a file")
