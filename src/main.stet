@@ -146,7 +146,7 @@ fn run(options: Options) {
 }
 
 fn main() -> u8 {
-  options = cli.read<Options>("cages") catch e { return cli.report(e) }
+  options = cli.read<Options>("cages", reject_repeats: true) catch e { return cli.report(e) }
   run(options) catch e {
     return match e {
       Mistake(mistake) => io.report(2, "cages: {system.unquoted_line(mistake.message)}")
