@@ -93,6 +93,14 @@ test "the operations are those of the facts, unless they're given" with scenario
   })
 }
 
+test "a list of operations may begin with any of them" with scenarios {
+  sign = each("+", "-", "x", "/")
+  with_tool(() => {
+    run = run_command("--facts 6{sign}3 --numbers 3,6 --operations {sign},+ --seed 1 --out out")
+    expect run.exit_code == 0 and run.stdout.contains("with 1 of your 1 facts")
+  })
+}
+
 test "the seed that it prints makes the same pages again" with scenarios {
   with_tool(() => {
     options = "--facts 6x --numbers 2,6,7 --out out"
