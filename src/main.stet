@@ -23,7 +23,7 @@ data Options {
   facts: Text,  // facts and whole tables to practice, such as 6x,7x8,15-9,42/6
   numbers: Text,  // from 2 to 12 numbers to fill the square with, such as 3,4,6-8
   out: cli.File,  // the folder to save the pages in
-  operations: Text?,  // what cages may use, such as x,+ (default: what the facts use)
+  operations: cli.AnyText?,  // what cages may use, such as x,+ (default: what the facts use)
   up_to: TableEnd = 12,  // where a whole table ends
   sheets: SheetCount = 1,  // how many puzzles to make
   seed: Int?,  // make the same puzzles again, from the seed at the foot of a page
@@ -55,7 +55,7 @@ fn read_lesson(options: Options) -> Lesson {
 
   claim if succeeds {
     if options.operations is some(list) {
-      result.operations == notation.read_operations(list)
+      result.operations == notation.read_operations(list.text())
     } else {
       every operation: Operation {
         result.operations.has(operation) == any fact in result.facts { fact.operation == operation }
@@ -66,7 +66,7 @@ fn read_lesson(options: Options) -> Lesson {
   facts = notation.read_facts(options.facts, options.up_to)
   numbers = notation.read_numbers(options.numbers)
   operations = if options.operations is some(list) {
-    notation.read_operations(list)
+    notation.read_operations(list.text())
   } else {
     Set.of(facts.map(fact => fact.operation)).into_list()
   }
