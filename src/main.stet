@@ -18,6 +18,8 @@ import ./tally { Tally, cages_exercising }
 type SheetCount = Int where it >= 1
 type TableEnd = Int where 1 <= it <= max_number
 
+data NothingFits { lesson: Lesson }
+
 // Makes arithmetic cage puzzles that practice the facts you name, each with a key, as SVG pages.
 data Options {
   facts: Text,  // facts and whole tables to practice, such as 6x,7x8,15-9,42/6
@@ -71,12 +73,7 @@ fn read_lesson(options: Options) -> Lesson {
     Set.of(facts.map(fact => fact.operation)).into_list()
   }
 
-  lesson = Lesson { facts, numbers, operations }
-  if not lesson.has_cages() {
-    fail Mistake { message: "none of these numbers divides another, so no cage can be made" }
-  }
-
-  lesson
+  Lesson { facts, numbers, operations }
 }
 
 // The old key goes first, so that a run that's cut short never leaves it beside the new sheet.
@@ -99,10 +96,16 @@ spec fn is_on_no_sheet(fact: Fact) -> Bool {
   every save_pages(_, sheet, _, _) returned _ { cages_exercising(sheet, fact) == 0 }
 }
 
+// Returns an indented line for each reason that some of these facts are left out for.
+fn reasons(lesson: Lesson, left_out: [Fact]) -> Text {
+  lesson.by_obstacle(left_out)
+    .map((obstacle, facts) => "  {facts.map(fact => "{fact}").join(", ")} ({obstacle})")
+    .join("\n")
+}
+
 fn print_left_out(lesson: Lesson, left_out: [Fact]) {
-  if not left_out.is_empty() { Console.print("Couldn't be worked in:") }
-  for obstacle, facts in lesson.by_obstacle(left_out) {
-    Console.print("  {facts.map(fact => "{fact}").join(", ")} ({obstacle})")
+  if not left_out.is_empty() {
+    Console.print("Couldn't be worked in:\n{reasons(lesson, left_out)}")
   }
 }
 
@@ -119,6 +122,8 @@ fn run(options: Options) {
   }
 
   lesson = read_lesson(options)
+  if not lesson.has_fact_within_reach() { fail NothingFits { lesson } }
+
   folder = options.out.path()
   io.make_folders(folder)
 
@@ -150,6 +155,10 @@ fn main() -> u8 {
   run(options) catch e {
     return match e {
       Mistake(mistake) => io.report(2, "cages: {system.unquoted_line(mistake.message)}")
+      NothingFits { lesson } => {
+        io.print_error("cages: none of your facts can fit:\n{reasons(lesson, lesson.facts)}")
+        2
+      }
       io.Error(error) => io.report(1, "cages: {error}")
     }
   }

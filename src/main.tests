@@ -1,16 +1,22 @@
 // These tests run the real main on a simulated machine.
 import server/scenarios {
-  CommandResult, check_concurrent, read_file, run_command, set_disk_fault, write_file,
+  CommandResult, check_concurrent, main_host, read_file, run_command, set_disk_fault, write_file,
 }
 import ./pictures { grid_of, texts }
 import ./requests {
-  Problem, Request, expect_fair_pages, expect_true_key, expect_true_report, random_request,
+  Problem, Request, expect_fair_pages, expect_true_key, expect_true_refusal, expect_true_report,
+  random_request,
 }
 
 fn with_tool(scene: fn()) { scenarios.run(main, autostart: false, scene) }
 
 fn page(name: Str) -> Text {
   read_file("out/{name}.svg") else panic("{name} wasn't saved")
+}
+
+// Returns every file with its contents, and every folder.
+fn disk_contents() -> (Map<Text, List<u8>>, Map<Text, Bool>) {
+  main_host().edit_disk(disk => (copy disk.files, copy disk.folders))
 }
 
 const small = "--facts 6x7 --numbers 6,7 --out out"
@@ -44,6 +50,15 @@ test "saves each sheet with its key, and lists the facts that are on none" with 
 
 fn expect_fair_run(request: Request, sheets: Size, seed: Int) {
   run = run_command("{request.options()} --sheets {sheets} --seed {seed} --out out")
+  if not request.can_fit() {
+    expect run.exit_code == 2 and run.stdout == "" and read_file("out/sheet-1.svg") is none
+    expect_true_refusal(request, run.stderr)
+
+    // The rest is still tried, with one more fact.
+    expect_fair_run(request.with_fitting_fact(), sheets, seed)
+    return
+  }
+
   expect run.exit_code == 0 and run.stderr == ""
   keys = List.filled_by(sheets, at => page("key-{at + 1}"))
   for at, key in keys {
@@ -124,15 +139,40 @@ test "a mistake is explained, and nothing is saved" with scenarios {
       stderr: "cages: a square needs from 2 to 12 numbers, not 1\n",
     }
 
-    expect run_command("--facts 6/ --numbers 2,3,7 --out out") == CommandResult {
-      exit_code: 2,
-      stderr: "cages: none of these numbers divides another, so no cage can be made\n",
-    }
-
     expect run_command("{small} --sheets 0").exit_code == 2
     expect run_command("{small} --up-to 0").exit_code == 2
     expect run_command("--facts 6x --out out").exit_code == 2
     expect read_file("out/sheet-1.svg") is none
+  })
+}
+
+test "a lesson in which no fact can fit is refused, and the disk is left alone" with scenarios {
+  (options, lines) = each(
+    (
+      "--facts 9- --numbers 5-9",
+      "  {List.filled_by(12, at => "{10 + at} − 9").join(", ")} (needs a number that isn't in the square)",
+    ),
+    (
+      "--facts 6x7,8-8,7x8 --numbers 5-8 --operations +,-",
+      "  6 × 7, 7 × 8 (multiplication isn't allowed)\n  8 − 8 (a cage of two can't hold the same number twice)",
+    ),
+    ("--facts 6x6 --numbers 0,6", "  6 × 6 (a zero in the cage would give the answer away)"),
+
+    // These numbers allow no cage at all.
+    (
+      "--facts 6/ --up-to 2 --numbers 2,3,7",
+      "  6 ÷ 6 (a cage of two can't hold the same number twice)\n  12 ÷ 6 (needs a number that isn't in the square)",
+    ),
+  )
+
+  with_tool(() => {
+    write_file("out/sheet-1.svg", "last week's")
+    before = disk_contents()
+    for folder in ["out", "new"] {
+      expect run_command("{options} --out {folder}")
+        == CommandResult { exit_code: 2, stderr: "cages: none of your facts can fit:\n{lines}\n" }
+      expect disk_contents() == before
+    }
   })
 }
 

@@ -32,7 +32,7 @@ pub fn random_request(seed: Int) -> Request {
   rng.shuffle(edit pool)
   side = 2 + rng.below(3)
 
-  // Division alone might make no cage, which is refused.
+  // Division alone might make no cage, and then no fact could be added to make the request fit.
   var operations = Operation.all.filter(_ => rng.below(2) == 0)
   if operations.all(operation => operation == :divide) { operations.push(:multiply) }
 
@@ -149,6 +149,17 @@ fn Request.reason_to_omit(self, fact: Problem) -> Text {
   }
 }
 
+pub fn Request.can_fit(self) -> Bool {
+  @facts.any(fact => @reason_to_omit(fact) == "no room was found")
+}
+
+// Returns the request with a fact about its first two numbers added.
+pub fn Request.with_fitting_fact(self) -> Request {
+  operation = @operations.first_where(known => known != :divide) else panic("only division")
+  (left, right) = (max(@numbers[0], @numbers[1]), min(@numbers[0], @numbers[1]))
+  Request { ..self, facts: @facts + [Problem { left, operation, right }] }
+}
+
 // Returns the requested facts that aren't among these, each with its reason, sorted.
 fn Request.omissions(self, found: [Problem]) -> List<Text> {
   omitted = @distinct_facts().filter(fact => not found.has(fact.usual_form()))
@@ -199,4 +210,10 @@ pub fn expect_true_report(request: Request, keys: [Text], printed: Str) {
   expect list.first_items(1).join("")
     == if omissions.is_empty() { "" } else { "Couldn't be worked in:" }
   expect facts_with_reasons(list.last_items(max(list.size - 1, 0)).join("")).sorted() == omissions
+}
+
+pub fn expect_true_refusal(request: Request, printed: Str) {
+  lines = printed.lines()
+  expect lines[0] == "cages: none of your facts can fit:"
+  expect facts_with_reasons(lines[1..].join("")).sorted() == request.omissions([])
 }
