@@ -12,6 +12,7 @@ import ./handout
 import ./lesson { Lesson }
 import ./maker { Effort, Maker }
 import ./notation { Mistake }
+import ./puzzle { Puzzle }
 import ./sheet { Sheet, suits }
 import ./tally { Tally, cages_exercising }
 
@@ -109,6 +110,16 @@ fn print_left_out(lesson: Lesson, left_out: [Fact]) {
   }
 }
 
+fn giveaway_warning(puzzle: Puzzle, lesson: Lesson, number: Int) -> Text? {
+  given = puzzle.cages.count(cage => cage.cells.size == 1)
+  cells = puzzle.side() * puzzle.side()
+  if 3 * given <= cells { return none }
+
+  can_add_or_multiply = lesson.operations.has(:add) or lesson.operations.has(:multiply)
+  advice = if can_add_or_multiply { "" } else { " Try allowing + or x." }
+  "Sheet {number} gives away {given} of its {cells} cells.{advice}"
+}
+
 fn run(options: Options) {
   // After the last sheet, it lists just the requested facts that are on no sheet, each once.
   claim if succeeds { print_left_out called }
@@ -144,6 +155,8 @@ fn run(options: Options) {
     Console.print(
       "Saved sheet-{number}.svg and key-{number}.svg, with {tally.requested.size} of your {lesson.facts.size} facts."
     )
+
+    if giveaway_warning(sheet.puzzle, lesson, number) is some(line) { Console.print(line) }
   }
 
   print_left_out(lesson, on_no_sheet)

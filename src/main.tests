@@ -3,10 +3,12 @@ import server/scenarios {
   CommandResult, check_concurrent, main_host, read_file, run_command, set_disk_fault, write_file,
 }
 import ./pictures { grid_of, texts }
+import ./reading { cages_on }
 import ./requests {
   Problem, Request, expect_fair_pages, expect_true_key, expect_true_refusal, expect_true_report,
   random_request,
 }
+import ./samples { cage, lesson_of }
 
 fn with_tool(scene: fn()) { scenarios.run(main, autostart: false, scene) }
 
@@ -106,6 +108,30 @@ test "the operations are those of the facts, unless they're given" with scenario
     expect run_command("{options} --operations +,x").stdout
       .contains("7 − 6 (subtraction isn't allowed)")
   })
+}
+
+test "a sheet that gives much away is saved, with a warning" with scenarios {
+  with_tool(() => {
+    options = "--facts 42/6,42/7 --numbers 5-8,42 --seed 1 --out out"
+    saved = "Saved sheet-1.svg and key-1.svg, with 2 of your 2 facts.\n"
+    warning = "Sheet 1 gives away 15 of its 25 cells. Try allowing + or x.\n"
+    seed = "To make the same puzzles again, use --seed 1.\n"
+    expect run_command(options) == CommandResult { stdout: saved + warning + seed }
+    expect cages_on(page("sheet-1")).count(cage => cage.cells.size == 1) == 15
+    expect run_command("{options} --operations /,+") == CommandResult { stdout: saved + seed }
+  })
+}
+
+fn warning_for(given: Size, operations: Str) -> Text? {
+  puzzle = Puzzle { numbers: [2, 6, 7], cages: List.filled(given, cage(none, 6, [(0, 0)])) }
+  giveaway_warning(puzzle, lesson_of("6/2", "2,6,7", operations), 5)
+}
+
+test "the warning starts above a third, and suggests + or x only if neither is allowed" {
+  expect warning_for(each(0..=3), "/") is none
+  expect warning_for(4, each("+", "x", "/,x")) == "Sheet 5 gives away 4 of its 9 cells."
+  expect warning_for(4, each("-", "/", "-,/"))
+    == "Sheet 5 gives away 4 of its 9 cells. Try allowing + or x."
 }
 
 test "a list of operations may begin with any of them" with scenarios {

@@ -195,18 +195,31 @@ pub fn expect_true_key(request: Request, key: Str) {
   expect shaded_on(key) == Set.of(wanted.flat_map(cage => copy cage.cells))
 }
 
-// Expects the command to have counted each key's facts, and listed those that are on none.
+// Expects the command to have counted each key's facts and given cells, and listed the facts that
+// are on none.
 pub fn expect_true_report(request: Request, keys: [Text], printed: Str) {
   lines = printed.lines()
   asked = request.distinct_facts().size
+  var opening = List<Text>()
   for at, key in keys {
     granted = asked - request.omissions(problems_on(key)).size
-    expect lines[at]
-      == "Saved sheet-{at + 1}.svg and key-{at + 1}.svg, with {granted} of your {asked} facts."
+    opening.push(
+      "Saved sheet-{at + 1}.svg and key-{at + 1}.svg, with {granted} of your {asked} facts."
+    )
+
+    given = cages_on(key).count(cage => cage.operation is none)
+    cells = request.numbers.size.pow(2)
+    is_limited = request.operations.all(operation => operation is :subtract | :divide)
+    advice = if is_limited { " Try allowing + or x." } else { "" }
+    if given > cells / 3 {
+      opening.push("Sheet {at + 1} gives away {given} of its {cells} cells.{advice}")
+    }
   }
 
+  expect lines.first_items(opening.size).join("\n") == opening.join("\n")
+
   omissions = request.omissions(keys.flat_map(key => problems_on(key)))
-  list = lines[keys.size..lines.size - 1]
+  list = lines[opening.size..lines.size - 1]
   expect list.first_items(1).join("")
     == if omissions.is_empty() { "" } else { "Couldn't be worked in:" }
   expect facts_with_reasons(list.last_items(max(list.size - 1, 0)).join("")).sorted() == omissions
