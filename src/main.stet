@@ -9,6 +9,7 @@ import ./arithmetic { Operation, max_number }
 import ./drawing { Heading }
 import ./facts { Fact }
 import ./handout
+import ./leftovers
 import ./lesson { Lesson }
 import ./maker { Effort, Maker }
 import ./notation { Mistake }
@@ -47,7 +48,7 @@ claim before save_pages(_, sheet, lesson, _) {
   }
 }
 
-claim never uses files except [io.make_folders, save_pages]
+claim never uses files except [io.list_names, io.make_folders, save_pages]
 
 fn read_lesson(options: Options) -> Lesson {
   claim if succeeds {
@@ -160,6 +161,11 @@ fn run(options: Options) {
   }
 
   print_left_out(lesson, on_no_sheet)
+  left_over = leftovers.among(io.list_names(folder), options.sheets)
+  if not left_over.is_empty() {
+    Console.print("Left from an earlier run: {left_over.join(", ")}.")
+  }
+
   Console.print("To make the same puzzles again, use --seed {seed}.")
 }
 

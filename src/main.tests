@@ -134,6 +134,43 @@ test "the warning starts above a third, and suggests + or x only if neither is a
     == "Sheet 5 gives away 4 of its 9 cells. Try allowing + or x."
 }
 
+test "an earlier run's pages are named, and no other file is touched" with scenarios {
+  with_tool(() => {
+    others = [
+      "sheet-10.svg", "key-3.svg", "sheet-04.svg", "sheet-5.svg.bak", "key-six.svg", "notes.txt",
+    ]
+    for name in others { write_file("out/{name}", name) }
+    write_file("out/sheet-1.svg", "old")
+
+    printed = """
+      Saved sheet-1.svg and key-1.svg, with 1 of your 2 facts.
+      Saved sheet-2.svg and key-2.svg, with 1 of your 2 facts.
+      Couldn't be worked in:
+        6 × 13 (needs a number that isn't in the square)
+      Left from an earlier run: key-3.svg, sheet-10.svg.
+      To make the same puzzles again, use --seed 1.
+
+      """
+
+    expect run_command("--facts 6x7,6x13 --numbers 6-9 --sheets 2 --seed 1 --out out")
+      == CommandResult { stdout: printed }
+    second = (page("sheet-2"), page("key-2"))
+
+    printed_next = """
+      Saved sheet-1.svg and key-1.svg, with 2 of your 2 facts.
+      Left from an earlier run: sheet-2.svg, key-2.svg, key-3.svg, sheet-10.svg.
+      To make the same puzzles again, use --seed 2.
+
+      """
+
+    expect run_command("--facts 6x7,7x8 --numbers 6-9 --seed 2 --out out")
+      == CommandResult { stdout: printed_next }
+    expect (page("sheet-2"), page("key-2")) == second
+    for name in others { expect read_file("out/{name}") == name }
+    expect disk_contents().0.size == others.size + 4
+  })
+}
+
 test "a list of operations may begin with any of them" with scenarios {
   sign = each("+", "-", "x", "/")
   with_tool(() => {
