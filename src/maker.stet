@@ -16,27 +16,25 @@ pub fn Effort.usual(side: Size) -> Effort {
   Effort { squares: if side <= 7 { 6 } else if side <= 9 { 3 } else { 1 }, steps_per_cell: 100 }
 }
 
-// Pupils who sit together shouldn't have the same answer, unless it's the only way to fit a fact.
-const repeated_answer_cost = 60
-
 pub type Maker {
   pub readonly lesson: Lesson,
   effort: Effort,
   rng: Rng,
   wishes: Wishes,
-  answers: Set<Square>,
+  taken: Set<Square>,  // the answers so far, until every square has been used, and then none
+  pub readonly square_count: Size? = none,  // known once every square has been used
 }
 
 pub fn Maker.new(lesson: Lesson, seed: Int, effort: Effort) -> Maker {
   claim result.lesson == lesson
 
-  Maker { lesson, effort, rng: random.new(seed), wishes: Wishes.of(lesson), answers: Set() }
+  Maker { lesson, effort, rng: random.new(seed), wishes: Wishes.of(lesson), taken: Set() }
 }
 
 fn Maker.attempt(edit self) -> Sheet {
   claim suits(result, @lesson) and @lesson == old @lesson
 
-  square = squares.promising_square(@lesson.numbers, @lesson.operations, @wishes, edit @rng)
+  square = squares.promising_square(@lesson.numbers, @lesson.operations, @wishes, @taken, edit @rng)
   steps = @effort.steps_per_cell * @lesson.numbers.size * @lesson.numbers.size
   cages = caging.find_cages(square, @lesson, @wishes, steps, edit @rng)
   Sheet.of(Puzzle { numbers: @lesson.numbers, cages }, @lesson.operations) else {
@@ -44,21 +42,40 @@ fn Maker.attempt(edit self) -> Sheet {
   }
 }
 
-fn Maker.score(self, sheet: Sheet) -> Int {
-  repeat_cost = if @answers.has(sheet.answer) { repeated_answer_cost } else { 0 }
-  @wishes.score(sheet.puzzle.cages, sheet.answer) - repeat_cost
+fn Maker.score(self, sheet: Sheet) -> Int { @wishes.score(sheet.puzzle.cages, sheet.answer) }
+
+// Whether some square that isn't taken could have a cage. With division alone, the last few may
+// have no number beside one that divides it.
+fn Maker.can_make_cage(self) -> Bool {
+  // The first test spares a search through every square.
+  @lesson.has_cages() and squares.any_square(@lesson.numbers, square => {
+    not @taken.has(square) and squares.has_room_for_cage(square, @lesson.operations)
+  })
 }
 
-// Whether a sheet is just its answer written out, or brings in none of the facts that are still
-// lacking. Another square can always do better, since any one cage fits among given numbers.
+// Whether a sheet is needlessly just its answer written out, or brings in none of the facts that
+// are still lacking. Another square can always do better, since any one cage fits among given
+// numbers.
+// And an unused one can: with two or three numbers every square has room for every fact, and with
+// more, far more squares have room for a fact than there are facts.
 fn Maker.falls_short(self, sheet: Sheet) -> Bool {
   cages = sheet.puzzle.cages
-  (@lesson.has_cages() and cages.all(cage => cage.operation is none))
+  (cages.all(cage => cage.operation is none) and @can_make_cage())
     or @wishes.are_stalled_by(cages, sheet.answer)
 }
 
+fn Maker.note_answer(edit self, answer: Square) {
+  if @square_count is not none { return }
+
+  @taken.add(answer)
+  if not squares.any_square(@lesson.numbers, square => not @taken.has(square)) {
+    @square_count = @taken.size
+    @taken.clear()
+  }
+}
+
 // Returns a new sheet, which favors the facts that the sheets so far have had least. It has one
-// that they all lack, if any such fact is within reach.
+// that they all lack, if any such fact is within reach, and a new answer, if any square is unused.
 pub fn Maker.next_sheet(edit self) -> Sheet {
   claim suits(result, @lesson) and @lesson == old @lesson
 
@@ -70,7 +87,7 @@ pub fn Maker.next_sheet(edit self) -> Sheet {
 
   while @falls_short(best) { best = @attempt() }
 
-  @answers.add(best.answer)
+  @note_answer(best.answer)
   for line in Tally.of(best, @lesson.facts).requested { @wishes.note_granted(line.fact) }
   best
 }

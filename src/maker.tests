@@ -94,9 +94,55 @@ test "a set of sheets has different answers, and its seed makes it again" {
   expect sheets_for(lesson, 1, 2)[0].puzzle != puzzles[0]
 }
 
+const hasty = Effort { squares: 1, steps_per_cell: 1 }
+
+test "thirty sheets of four numbers have thirty answers" {
+  set_time_limit(120s)
+  sheets = sheets_for(lesson_of("6x,7x", "6-9", "x"), 30, 1)
+  expect Set.of(sheets.map(sheet => sheet.answer)).size == 30
+}
+
+// Makes a sheet for each square and one more, and returns all but that last one.
+fn expect_every_square_first(lesson: Lesson, seed: Int) -> List<Sheet> {
+  count = [2, 12, 576][lesson.numbers.size - 2]
+  var maker = Maker.new(lesson, seed, hasty)
+  var lacking = lesson.facts.filter(fact => lesson.obstacle(fact) is none)
+  var sheets = List<Sheet>()
+  for _ in 0..count {
+    expect maker.square_count is none
+    sheet = maker.next_sheet()
+    tally = Tally.of(sheet, lacking)
+    expect lacking.is_empty() or not tally.requested.is_empty()
+    lacking = tally.left_out
+    sheets.push(sheet)
+  }
+
+  expect Set.of(sheets.map(sheet => sheet.answer)).size == count
+  expect maker.next_sheet().puzzle.cages.any(cage => cage.cells.size > 1)
+  expect maker.square_count == count
+  sheets
+}
+
+test "every square is used before any is used again, and new facts still come in" (seed: u16) {
+  set_time_limit(120s)
+  var rng = random.new(seed)
+  lesson = crowded_lesson(edit rng)
+  if lesson.numbers.size <= 3 { _ = expect_every_square_first(lesson, seed) }
+}
+
+test "the squares with no room for a cage are used too, but last" {
+  set_time_limit(120s)
+  sheets = expect_every_square_first(lesson_of("8/4", "4,5,7,8", "/"), 1)
+
+  // 32 of the 576 squares have no 4 beside an 8.
+  for at, sheet in sheets {
+    expect sheet.puzzle.cages.any(cage => cage.cells.size > 1) == (at < 544)
+  }
+}
+
 test "a sheet is never just its answer, even if only one pair of numbers makes a cage" {
   lesson = lesson_of("9/3", "2,4,5,7", "/")
-  var maker = Maker.new(lesson, 1, Effort { squares: 1, steps_per_cell: 1 })
+  var maker = Maker.new(lesson, 1, hasty)
   for _ in 0..50 {
     expect maker.next_sheet().puzzle.cages.any(cage => cage.cells.size > 1)
   }

@@ -7,14 +7,23 @@ import ./wishes { Wishes, cost }
 
 const rearrangements = 200
 
-// Completes a row that can go below the others, by backtracking.
-fn complete_row(
-  edit row: List<Number>,
+// Completes a square from its first rows and the start of the next, by backtracking. By Hall's
+// theorem another row always fits, so it only takes back a whole row if a square isn't wanted.
+fn completed(
   above: [List<Number>],
+  row: [Number],
   numbers: Numbers,
   edit rng: Rng,
-) -> Bool {
-  if row.size == numbers.size { return true }
+  is_wanted: fn(Square) -> Bool,
+) -> Square? {
+  if above.size == numbers.size {
+    square = Square { rows: copy above }
+    return if is_wanted(square) { square } else { none }
+  }
+
+  if row.size == numbers.size {
+    return completed(above + [copy row], [], numbers, edit rng, is_wanted)
+  }
 
   var choices = numbers.filter(number => {
     not row.has(number) and above.all(other => other[row.size] != number)
@@ -22,26 +31,24 @@ fn complete_row(
 
   rng.shuffle(edit choices)
   for number in choices {
-    row.push(number)
-    if complete_row(edit row, above, numbers, edit rng) { return true }
-    _ = row.pop()
+    if completed(above, row + [number], numbers, edit rng, is_wanted) is some(square) {
+      return square
+    }
   }
 
-  false
+  none
 }
 
-fn random_square(numbers: Numbers, edit rng: Rng) -> Square {
-  var rows = List<List<Number>>()
-  for _ in numbers {
-    var row = List<Number>()
-    if not complete_row(edit row, rows, numbers, edit rng) {
-      panic("by Hall's theorem, another row always fits")
-    }
+// Returns none only after trying every square, so with many numbers, some square must be wanted.
+fn random_square(numbers: Numbers, edit rng: Rng, is_wanted: fn(Square) -> Bool) -> Square? {
+  completed([], [], numbers, edit rng, is_wanted)
+}
 
-    rows.push(row)
-  }
-
-  Square { rows }
+// Whether any square of these numbers is wanted. It has a generator of its own, so that asking
+// doesn't change what a seed makes.
+pub fn any_square(numbers: Numbers, is_wanted: fn(Square) -> Bool) -> Bool {
+  var rng = random.new(0)
+  random_square(numbers, edit rng, is_wanted) is not none
 }
 
 // Swaps two rows, two columns or two numbers, which keeps each number once in each row and column.
@@ -81,6 +88,12 @@ pub fn cage_shapes(side: Size) -> List<List<Cell>> {
   shapes
 }
 
+pub fn has_room_for_cage(square: Square, operations: [Operation]) -> Bool {
+  cage_shapes(square.rows.size).any(shape => {
+    operations.any(operation => square.cage(shape, operation) is not none)
+  })
+}
+
 // Estimates what the square's cages could score, without minding that they may overlap.
 fn promise(square: Square, shapes: [List<Cell>], operations: [Operation], wishes: Wishes) -> Int {
   var costs = Map<Fact, List<Int>>()
@@ -103,17 +116,24 @@ fn promise(square: Square, shapes: [List<Cell>], operations: [Operation], wishes
   total
 }
 
+// Returns a square that suits the wishes, from among those that aren't taken.
 pub fn promising_square(
   numbers: Numbers,
   operations: [Operation],
   wishes: Wishes,
+  taken: Set<Square>,
   edit rng: Rng,
 ) -> Square {
   shapes = cage_shapes(numbers.size)
-  var best = random_square(numbers, edit rng)
+  var best = random_square(numbers, edit rng, square => not taken.has(square)) else {
+    panic("every square is taken")
+  }
+
   var best_promise = promise(best, shapes, operations, wishes)
   for _ in 0..rearrangements {
     trial = rearranged(best, edit rng)
+    if taken.has(trial) { continue }
+
     trial_promise = promise(trial, shapes, operations, wishes)
     if trial_promise >= best_promise { (best, best_promise) = (trial, trial_promise) }
   }
