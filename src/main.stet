@@ -161,6 +161,12 @@ fn run(options: Options) {
   }
 
   print_left_out(lesson, on_no_sheet)
+  if maker.square_count is some(count) and count < options.sheets {
+    Console.print(
+      "These numbers have only {count} different answers, so answers repeat from sheet {count + 1}."
+    )
+  }
+
   left_over = leftovers.among(io.list_names(folder), options.sheets)
   if not left_over.is_empty() {
     Console.print("Left from an earlier run: {left_over.join(", ")}.")

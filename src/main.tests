@@ -3,7 +3,7 @@ import server/scenarios {
   CommandResult, check_concurrent, main_host, read_file, run_command, set_disk_fault, write_file,
 }
 import ./pictures { grid_of, texts }
-import ./reading { cages_on }
+import ./reading { answer_on, cages_on }
 import ./requests {
   Problem, Request, expect_fair_pages, expect_true_key, expect_true_refusal, expect_true_report,
   random_request,
@@ -168,6 +168,49 @@ test "an earlier run's pages are named, and no other file is touched" with scena
     expect (page("sheet-2"), page("key-2")) == second
     for name in others { expect read_file("out/{name}") == name }
     expect disk_contents().0.size == others.size + 4
+  })
+}
+
+test "the notices come in order, between the sheets' own lines and the seed" with scenarios {
+  with_tool(() => {
+    write_file("out/key-4.svg", "old")
+    printed = """
+      Saved sheet-1.svg and key-1.svg, with 1 of your 2 facts.
+      Sheet 1 gives away 2 of its 4 cells.
+      Saved sheet-2.svg and key-2.svg, with 1 of your 2 facts.
+      Sheet 2 gives away 2 of its 4 cells.
+      Saved sheet-3.svg and key-3.svg, with 1 of your 2 facts.
+      Sheet 3 gives away 2 of its 4 cells.
+      Couldn't be worked in:
+        6 × 9 (needs a number that isn't in the square)
+      These numbers have only 2 different answers, so answers repeat from sheet 3.
+      Left from an earlier run: key-4.svg.
+      To make the same puzzles again, use --seed 1.
+
+      """
+
+    expect run_command("--facts 6x7,6x9 --numbers 6,7 --sheets 3 --seed 1 --out out")
+      == CommandResult { stdout: printed }
+  })
+}
+
+test "three numbers have twelve answers, and a longer run says so once" with scenarios {
+  sheets = each(12, 13, 15)
+  with_tool(() => {
+    var printed = ""
+    for number in 1..=sheets {
+      printed += "Saved sheet-{number}.svg and key-{number}.svg, with 1 of your 2 facts.\n"
+    }
+
+    printed += "Couldn't be worked in:\n  6 × 9 (needs a number that isn't in the square)\n"
+    if sheets > 12 {
+      printed += "These numbers have only 12 different answers, so answers repeat from sheet 13.\n"
+    }
+
+    printed += "To make the same puzzles again, use --seed 1.\n"
+    expect run_command("--facts 6x7,6x9 --numbers 6-8 --sheets {sheets} --seed 1 --out out")
+      == CommandResult { stdout: printed }
+    expect Set.of(List.filled_by(12, at => answer_on(page("key-{at + 1}")))).size == 12
   })
 }
 

@@ -195,8 +195,8 @@ pub fn expect_true_key(request: Request, key: Str) {
   expect shaded_on(key) == Set.of(wanted.flat_map(cage => copy cage.cells))
 }
 
-// Expects the command to have counted each key's facts and given cells, and listed the facts that
-// are on none.
+// Expects the command to have counted each key's facts and given cells, listed the facts that are
+// on none, and said when the answers repeat.
 pub fn expect_true_report(request: Request, keys: [Text], printed: Str) {
   lines = printed.lines()
   asked = request.distinct_facts().size
@@ -218,8 +218,17 @@ pub fn expect_true_report(request: Request, keys: [Text], printed: Str) {
 
   expect lines.first_items(opening.size).join("\n") == opening.join("\n")
 
+  squares = [2, 12, 576][request.numbers.size - 2]
+  has_repeats = keys.size > squares
+  expect Set.of(keys.first_items(squares).map(key => answer_on(key))).size
+    == min(keys.size, squares)
+  if has_repeats {
+    expect lines[lines.size - 2]
+      == "These numbers have only {squares} different answers, so answers repeat from sheet {squares + 1}."
+  }
+
   omissions = request.omissions(keys.flat_map(key => problems_on(key)))
-  list = lines[opening.size..lines.size - 1]
+  list = lines[opening.size..lines.size - 1 - Int(has_repeats)]
   expect list.first_items(1).join("")
     == if omissions.is_empty() { "" } else { "Couldn't be worked in:" }
   expect facts_with_reasons(list.last_items(max(list.size - 1, 0)).join("")).sorted() == omissions

@@ -17,5 +17,15 @@ expect_text week3/key-1.svg '6 × 7 = 42'
 expect_text printed 'with 2 of your 2 facts'
 expect_text large/key-1.svg '9998 × 9999 = 99970002'
 
+# Four numbers have 576 squares. A key's answer is the centered text in its grid.
+"$PROGRAM" --facts 6x,7x --numbers 6-9 --sheets 577 --seed 1 --out all > printed
+expect_text printed 'These numbers have only 576 different answers, so answers repeat from sheet 577.'
+test -f all/key-577.svg
+for number in $(seq 576); do
+  sed -n "s|.*text-anchor='middle'.*>\\([6-9]\\)</text>|\\1|p" "all/key-$number.svg" | paste -s -d ' '
+done > answers
+test "$(wc -w < answers)" -eq $((576 * 16))
+test "$(sort -u answers | wc -l)" -eq 576
+
 "$PROGRAM" --help > printed
 expect_text printed '--facts LIST'
