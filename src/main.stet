@@ -2,6 +2,7 @@
 //
 // Saves sheets and their keys in the folder, and prints the facts that couldn't be worked in.
 import cli
+import file_changes { SaveBatch, SaveOptions }
 import io
 import system
 import ./answer_key
@@ -78,19 +79,40 @@ fn read_lesson(options: Options) -> Lesson {
   Lesson { facts, numbers, operations }
 }
 
-// The old key goes first, so that a run that's cut short never leaves it beside the new sheet.
-fn save_pages(folder: Path, sheet: Sheet, lesson: Lesson, heading: Heading) {
-  // The only pages that it saves are this sheet's puzzle and its key.
-  claim before io.save(_, page) {
-    page == handout.draw(sheet.puzzle, heading).bytes
-      or page == answer_key.draw(sheet, lesson, heading).bytes
+// Writes a page in full, but leaves the old one in its place until the batch ends.
+fn stage_page(
+  edit batch: SaveBatch,
+  folder: io.Folder,
+  name: Str,
+  page: Str,
+  overwrite: system.Overwrite,
+) {
+  batch.stage(folder, name, SaveOptions { mode: 0o666, overwrite }, add => add(page))
+}
+
+// Both pages are written before anything old is touched, so a full disk changes nothing. Then the
+// old key goes, the sheet is replaced and the new key comes last, so that a run that's cut short
+// never leaves a key beside the wrong sheet.
+fn save_pages(path: Path, sheet: Sheet, lesson: Lesson, heading: Heading) {
+  // The only pages that it saves are this sheet's puzzle and its key, each under its own name.
+  claim never uses SaveBatch.stage except [stage_page]
+  claim before stage_page(_, _, name, page, _) {
+    (name == "sheet-{heading.sheet}.svg" and page == handout.draw(sheet.puzzle, heading))
+      or (name == "key-{heading.sheet}.svg" and page == answer_key.draw(sheet, lesson, heading))
   }
 
-  _lock = io.lock("{folder}/")
-  key: Path = "{folder}/key-{heading.sheet}.svg"
-  io.remove(key)
-  io.save("{folder}/sheet-{heading.sheet}.svg", handout.draw(sheet.puzzle, heading))
-  io.save(key, answer_key.draw(sheet, lesson, heading))
+  claim before io.Folder.remove(_, name, _) { name == "key-{heading.sheet}.svg" }
+
+  folder = io.Folder.open_to_edit(path)
+  _lock = folder.lock()
+  (sheet_name, key_name) = ("sheet-{heading.sheet}.svg", "key-{heading.sheet}.svg")
+  file_changes.save_many((edit keys) => {
+    stage_page(edit keys, folder, key_name, answer_key.draw(sheet, lesson, heading), :anything)
+    file_changes.save_many((edit sheets) => {
+      stage_page(edit sheets, folder, sheet_name, handout.draw(sheet.puzzle, heading), :writable)
+      folder.remove(key_name)
+    })
+  })
 }
 
 // Whether no cage of any sheet that has been saved exercises the fact.

@@ -302,6 +302,37 @@ test "a folder that can't be made is reported" with scenarios {
   })
 }
 
+test "a sheet that can't be replaced keeps its old key" with scenarios {
+  with_tool(() => {
+    write_file("out/sheet-1.svg/in the way", "mine")
+    write_file("out/key-1.svg", "old")
+    before = disk_contents()
+    failed = run_command(small)
+    expect failed.exit_code == 1 and failed.stdout == "" and failed.stderr.contains("sheet-1.svg")
+    expect disk_contents() == before
+  })
+}
+
+test "a disk that fills up changes only the pages that were said to be saved" with scenarios {
+  var outcomes = Set<Size>()
+  for room in 0..12_000 by 750 {
+    with_tool(() => {
+      names = ["sheet-1", "key-1", "sheet-2", "key-2"]
+      for name in names { write_file("out/{name}.svg", "old") }
+      main_host().edit_disk(disk => { disk.free_bytes = room })
+      run = run_command("{small} --sheets 2 --seed 1")
+
+      saved = run.stdout.count("Saved ")
+      expect run.exit_code == if saved == 2 { 0 } else { 1 }
+      for at, name in names { expect (page(name) != "old") == (at < 2 * saved) }
+      expect disk_contents().0.size == names.size
+      outcomes.add(saved)
+    })
+  }
+
+  expect outcomes == Set.of([0, 1, 2])
+}
+
 test "a failing disk never leaves an old key beside a new sheet" with scenarios {
   for healthy_calls in 0..12 {
     with_tool(() => {
@@ -315,6 +346,23 @@ test "a failing disk never leaves an old key beside a new sheet" with scenarios 
       if second.exit_code == 0 { expect is_new and page("key-1").contains("seed 2") }
     })
   }
+}
+
+test "nor does one failed change, whichever it is" with scenarios {
+  var outcomes = Set<(Bool, Bool)>()
+  for healthy_changes in 0..20 {
+    with_tool(() => {
+      _ = run_command("{small} --seed 1")
+      main_host().edit_disk(disk => { disk.failing_changes = [healthy_changes] })
+      _ = run_command("{small} --seed 2")
+
+      (is_new, key) = (page("sheet-1").contains("seed 2"), read_file("out/key-1.svg"))
+      if key is some(text) { expect text.contains("seed 2") == is_new }
+      outcomes.add((is_new, key is not none))
+    })
+  }
+
+  expect outcomes.has((false, true)) and outcomes.has((true, true))
 }
 
 test "two runs at once don't mix a sheet of one with a key of the other" with scenarios {

@@ -27,5 +27,13 @@ done > answers
 test "$(wc -w < answers)" -eq $((576 * 16))
 test "$(sort -u answers | wc -l)" -eq 576
 
+# A link at a sheet's name is refused, and neither the file behind it nor the old key changes.
+mkdir linked
+echo mine > linked/notes.txt
+echo old > linked/key-1.svg
+ln -s notes.txt linked/sheet-1.svg
+if "$PROGRAM" --facts 6x7 --numbers 6,7 --out linked 2> printed; then exit 1; fi
+test "$(cat linked/notes.txt linked/key-1.svg | tr '\n' ' ')" = 'mine old '
+
 "$PROGRAM" --help > printed
 expect_text printed '--facts LIST'
