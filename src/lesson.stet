@@ -47,8 +47,6 @@ pub fn Lesson.obstacle(self, fact: Fact) -> Obstacle? {
   none
 }
 
-pub fn Lesson.has_fact_within_reach(self) -> Bool { @facts.any(fact => @obstacle(fact) is none) }
-
 // Groups facts that were left out by the reason for it, in the order that the reasons come up.
 pub fn Lesson.by_obstacle(self, left_out: [Fact]) -> Map<Obstacle, List<Fact>> {
   // Each fact is under its own reason and no other, and nothing is added.

@@ -16,7 +16,7 @@ import ./maker { Effort, Maker }
 import ./notation { Mistake }
 import ./puzzle { Puzzle }
 import ./sheet { Sheet, suits }
-import ./tally { Tally, cages_exercising }
+import ./tally { Tally, cages_exercising, obstacles_are_real }
 
 type SheetCount = Int where it >= 1
 type TableEnd = Int where 1 <= it <= max_number
@@ -143,7 +143,42 @@ fn giveaway_warning(puzzle: Puzzle, lesson: Lesson, number: Int) -> Text? {
   "Sheet {number} gives away {given} of its {cells} cells.{advice}"
 }
 
+spec fn is_useless(lesson: Lesson) -> Bool {
+  every sheet: Sheet {
+    every fact in lesson.facts {
+      if suits(sheet, lesson) { cages_exercising(sheet, fact) == 0 }
+    }
+  }
+}
+
+fn refuse_if_nothing_fits(lesson: Lesson) {
+  claim fails == every fact in lesson.facts { lesson.obstacle(fact) is not none }
+  claim if fails { is_useless(lesson) }
+
+  if lesson.facts.any(fact => lesson.obstacle(fact) is none) { return }
+
+  prove every sheet: Sheet {
+    every fact in lesson.facts {
+      if suits(sheet, lesson) { cages_exercising(sheet, fact) == 0 }
+    }
+  } by {
+    obstacles_are_real(lesson, sheet, fact)
+  }
+
+  fail NothingFits { lesson }
+}
+
 fn run(options: Options) {
+  // A lesson is refused only if no sheet could have any of its facts, and before the disk is
+  // touched.
+  claim if fails NothingFits(_) {
+    io.make_folders never called
+      and save_pages never called
+      and any read_lesson(_) returned lesson { is_useless(lesson) }
+  }
+
+  claim before save_pages(_, _, lesson, _) { refuse_if_nothing_fits(lesson) returned _ }
+
   // After the last sheet, it lists just the requested facts that are on no sheet, each once.
   claim if succeeds { print_left_out called }
   claim before save_pages(_, _, _, _) { print_left_out never called }
@@ -156,7 +191,7 @@ fn run(options: Options) {
   }
 
   lesson = read_lesson(options)
-  if not lesson.has_fact_within_reach() { fail NothingFits { lesson } }
+  refuse_if_nothing_fits(lesson)
 
   folder = options.out.path()
   io.make_folders(folder)
