@@ -14,7 +14,7 @@ import ./leftovers
 import ./lesson { Lesson }
 import ./maker { Effort, Maker }
 import ./notation { Mistake }
-import ./puzzle { Puzzle }
+import ./puzzle { Puzzle, Square, is_latin }
 import ./sheet { Sheet, suits }
 import ./tally { Tally, cages_exercising, obstacles_are_real }
 
@@ -120,6 +120,11 @@ spec fn is_on_no_sheet(fact: Fact) -> Bool {
   every save_pages(_, sheet, _, _) returned _ { cages_exercising(sheet, fact) == 0 }
 }
 
+// Whether a sheet with this answer has been saved.
+spec fn is_saved(answer: Square) -> Bool {
+  any save_pages(_, sheet, _, _) returned _ { sheet.answer == answer }
+}
+
 // Returns an indented line for each reason that some of these facts are left out for.
 fn reasons(lesson: Lesson, left_out: [Fact]) -> Text {
   lesson.by_obstacle(left_out)
@@ -179,6 +184,15 @@ fn run(options: Options) {
 
   claim before save_pages(_, _, lesson, _) { refuse_if_nothing_fits(lesson) returned _ }
 
+  // No answer is saved twice while some square is unused.
+  claim before save_pages(_, sheet, lesson, _) {
+    if is_saved(sheet.answer) {
+      every square: Square {
+        if is_latin(square, lesson.numbers) { is_saved(square) }
+      }
+    }
+  }
+
   // After the last sheet, it lists just the requested facts that are on no sheet, each once.
   claim if succeeds { print_left_out called }
   claim before save_pages(_, _, _, _) { print_left_out never called }
@@ -204,6 +218,8 @@ fn run(options: Options) {
     invariant every fact: Fact {
       on_no_sheet.has(fact) == (lesson.facts.has(fact) and is_on_no_sheet(fact))
     }
+
+    invariant every square: Square { maker.answers.has(square) == is_saved(square) }
 
     sheet = maker.next_sheet()
     save_pages(folder, sheet, lesson, Heading { title: copy options.title, sheet: number, seed })

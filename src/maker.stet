@@ -1,8 +1,9 @@
 // Makes a lesson's sheets, one after another.
 import random { Rng }
+import ./arithmetic { Number }
 import ./caging
 import ./lesson { Lesson }
-import ./puzzle { Puzzle, Square }
+import ./puzzle { Puzzle, Square, is_latin }
 import ./sheet { Sheet, suits }
 import ./squares
 import ./tally { Tally }
@@ -23,23 +24,40 @@ pub type Maker {
   wishes: Wishes,
   taken: Set<Square>,  // the answers so far, until every square has been used, and then none
   pub readonly square_count: Size? = none,  // known once every square has been used
+  pub readonly answers: ProofOnly<List<Square>> = proof_only([]),
+}
+  claim if @square_count is none {
+    every answer in @answers { @taken.has(answer) }
+  } else {
+    has_every_square(@answers, @lesson.numbers)
+  }
+  claim every square in @taken { @answers.has(square) }
+
+pub spec fn has_every_square(answers: [Square], numbers: [Number]) -> Bool {
+  every square: Square {
+    if is_latin(square, numbers) { answers.has(square) }
+  }
 }
 
 pub fn Maker.new(lesson: Lesson, seed: Int, effort: Effort) -> Maker {
-  claim result.lesson == lesson
+  claim result.lesson == lesson and result.answers.size == 0
 
   Maker { lesson, effort, rng: random.new(seed), wishes: Wishes.of(lesson), taken: Set() }
 }
 
 fn Maker.attempt(edit self) -> Sheet {
-  claim suits(result, @lesson) and @lesson == old @lesson
+  claim suits(result, @lesson) and not @taken.has(result.answer)
+  claim identical(self, Maker { ..old self, rng: @rng })
 
   square = squares.promising_square(@lesson.numbers, @lesson.operations, @wishes, @taken, edit @rng)
   steps = @effort.steps_per_cell * @lesson.numbers.size * @lesson.numbers.size
   cages = caging.find_cages(square, @lesson, @wishes, steps, edit @rng)
-  Sheet.of(Puzzle { numbers: @lesson.numbers, cages }, @lesson.operations) else {
+  sheet = Sheet.of(Puzzle { numbers: @lesson.numbers, cages }, @lesson.operations) else {
     panic("the search proposed a puzzle that breaks a rule")
   }
+
+  if @taken.has(sheet.answer) { panic("the search proposed an answer that's taken") }
+  sheet
 }
 
 fn Maker.score(self, sheet: Sheet) -> Int { @wishes.score(sheet.puzzle.cages, sheet.answer) }
@@ -65,6 +83,7 @@ fn Maker.falls_short(self, sheet: Sheet) -> Bool {
 }
 
 fn Maker.note_answer(edit self, answer: Square) {
+  @answers = proof_only(@answers + [answer])
   if @square_count is not none { return }
 
   @taken.add(answer)
@@ -78,6 +97,8 @@ fn Maker.note_answer(edit self, answer: Square) {
 // that they all lack, if any such fact is within reach, and a new answer, if any square is unused.
 pub fn Maker.next_sheet(edit self) -> Sheet {
   claim suits(result, @lesson) and @lesson == old @lesson
+  claim @answers == old @answers + [result.answer]
+  claim if (old @answers).has(result.answer) { has_every_square(old @answers, @lesson.numbers) }
 
   var best = @attempt()
   for _ in 1..@effort.squares {

@@ -2,10 +2,21 @@
 import random { Rng }
 import ./arithmetic { Number, Operation }
 import ./facts { Fact }
-import ./puzzle { Cell, Numbers, Square, all_cells }
+import ./puzzle { Cell, Numbers, Square, all_cells, is_latin }
 import ./wishes { Wishes, cost }
 
 const rearrangements = 200
+
+// Whether the square has these rows at the top, and its next row starts with these numbers.
+spec fn begins_with(square: Square, above: [List<Number>], row: [Number]) -> Bool {
+  above.size <= square.rows.size
+    and (every i in 0..above.size { square.rows[i] == above[i] })
+    and every j in 0..row.size {
+      above.size < square.rows.size
+        and j < square.rows[above.size].size
+        and square.rows[above.size][j] == row[j]
+    }
+}
 
 // Completes a square from its first rows and the start of the next, by backtracking. By Hall's
 // theorem another row always fits, so it only takes back a whole row if a square isn't wanted.
@@ -16,12 +27,29 @@ fn completed(
   edit rng: Rng,
   is_wanted: fn(Square) -> Bool,
 ) -> Square? {
+  proved require above.size <= numbers.size and row.size <= numbers.size
+  claim if result is none {
+    every square: Square {
+      if is_latin(square, numbers) and begins_with(square, above, row) { not is_wanted(square) }
+    }
+  }
+
   if above.size == numbers.size {
     square = Square { rows: copy above }
+    prove every other: Square {
+      if is_latin(other, numbers) and begins_with(other, above, row) { other == square }
+    }
+
     return if is_wanted(square) { square } else { none }
   }
 
   if row.size == numbers.size {
+    prove every square: Square {
+      if is_latin(square, numbers) and begins_with(square, above, row) {
+        square.rows[above.size] == row and begins_with(square, above + [copy row], [])
+      }
+    }
+
     return completed(above + [copy row], [], numbers, edit rng, is_wanted)
   }
 
@@ -30,7 +58,27 @@ fn completed(
   })
 
   rng.shuffle(edit choices)
-  for number in choices {
+  prove every square: Square {
+    if is_latin(square, numbers) and begins_with(square, above, row) {
+      choices.has(square.rows[above.size][row.size])
+    }
+  }
+
+  for at, number in choices {
+    invariant every square: Square {
+      if is_latin(square, numbers) and begins_with(square, above, row) and is_wanted(square) {
+        not choices[..at].has(square.rows[above.size][row.size])
+      }
+    }
+
+    prove every square: Square {
+      if is_latin(square, numbers)
+          and begins_with(square, above, row)
+          and square.rows[above.size][row.size] == number {
+        begins_with(square, above, row + [number])
+      }
+    }
+
     if completed(above, row + [number], numbers, edit rng, is_wanted) is some(square) {
       return square
     }
@@ -47,6 +95,12 @@ fn random_square(numbers: Numbers, edit rng: Rng, is_wanted: fn(Square) -> Bool)
 // Whether any square of these numbers is wanted. It has a generator of its own, so that asking
 // doesn't change what a seed makes.
 pub fn any_square(numbers: Numbers, is_wanted: fn(Square) -> Bool) -> Bool {
+  claim if not result {
+    every square: Square {
+      if is_latin(square, numbers) { not is_wanted(square) }
+    }
+  }
+
   var rng = random.new(0)
   random_square(numbers, edit rng, is_wanted) is not none
 }
