@@ -36,20 +36,10 @@ fn completed(
 
   if above.size == numbers.size {
     square = Square { rows: copy above }
-    prove every other: Square {
-      if is_latin(other, numbers) and begins_with(other, above, row) { other == square }
-    }
-
     return if is_wanted(square) { square } else { none }
   }
 
   if row.size == numbers.size {
-    prove every square: Square {
-      if is_latin(square, numbers) and begins_with(square, above, row) {
-        square.rows[above.size] == row and begins_with(square, above + [copy row], [])
-      }
-    }
-
     return completed(above + [copy row], [], numbers, edit rng, is_wanted)
   }
 
@@ -58,24 +48,10 @@ fn completed(
   })
 
   rng.shuffle(edit choices)
-  prove every square: Square {
-    if is_latin(square, numbers) and begins_with(square, above, row) {
-      choices.has(square.rows[above.size][row.size])
-    }
-  }
-
   for at, number in choices {
     invariant every square: Square {
       if is_latin(square, numbers) and begins_with(square, above, row) and is_wanted(square) {
         not choices[..at].has(square.rows[above.size][row.size])
-      }
-    }
-
-    prove every square: Square {
-      if is_latin(square, numbers)
-          and begins_with(square, above, row)
-          and square.rows[above.size][row.size] == number {
-        begins_with(square, above, row + [number])
       }
     }
 
