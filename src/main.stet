@@ -94,7 +94,15 @@ fn stage_page(
 // old key goes, the sheet is replaced and the new key comes last, so that a run that's cut short
 // never leaves a key beside the wrong sheet.
 fn save_pages(path: Path, sheet: Sheet, lesson: Lesson, heading: Heading) {
-  // The only pages that it saves are this sheet's puzzle and its key, each under its own name.
+  // It saves only this sheet's puzzle and its key, each under its own name, and removes only that
+  // key.
+  claim never uses files except [
+    io.Folder.open_to_edit,
+    io.Folder.lock,
+    io.Folder.remove,
+    file_changes.save_many,
+    stage_page,
+  ]
   claim never uses SaveBatch.stage except [stage_page]
   claim before stage_page(_, _, name, page, _) {
     (name == "sheet-{heading.sheet}.svg" and page == handout.draw(sheet.puzzle, heading))
