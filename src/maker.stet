@@ -73,9 +73,8 @@ fn Maker.can_make_cage(self) -> Bool {
 
 // Whether a sheet is needlessly just its answer written out, or brings in none of the facts that
 // are still lacking. Another square can always do better, since any one cage fits among given
-// numbers.
-// And an unused one can: with two or three numbers every square has room for every fact, and with
-// more, far more squares have room for a fact than there are facts.
+// numbers. An unused one can bring in a fact too: with two or three numbers every square has room
+// for every fact, and with more, far more squares have room for each fact than there are facts.
 fn Maker.falls_short(self, sheet: Sheet) -> Bool {
   cages = sheet.puzzle.cages
   (cages.all(cage => cage.operation is none) and @can_make_cage())
