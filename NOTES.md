@@ -1,14 +1,11 @@
 # Notes
 
 ## Open questions
-- **What if the only unused squares can hold no cage?** With division alone, a square may have no
-  number beside one that divides it, as 32 of the 576 have for `--facts 8/4 --numbers 4,5,7,8`. Rule 11
-  comes first, so those are handed out too, but last of all: sheets 545 to 576 show their whole answer,
-  and the command says so. The alternative is to skip them, and repeat answers from sheet 545.
-- **What if a run is killed, or the disk breaks, just as a sheet and its key go into place?** Two files
-  can't be replaced in one step, so rule 13 can't be kept then. That one sheet, old or new, may be left
-  with no key, though the run didn't say that it saved it. The alternative keeps the old key, but may
-  leave it beside the new sheet.
+- **Should a run that stops early remove the old summary?** The summary is saved last, and an old one
+  must stay as it was if the new one can't be written. So after a run that fails or is killed, last
+  week's summary may lie beside this week's sheets, and only the seeds at their feet tell them apart.
+  Rule 16 is taken to be about the summary's own run. The alternative is to remove the old summary
+  before the first sheet is saved, and lose it if the run then fails.
 
 ## Rules that must always hold
 1. Each puzzle has exactly one solution, and it's the one on the key.
@@ -23,9 +20,16 @@
 9. The command lists just those of my facts that are on no sheet.
 10. Each sheet has a fact of mine that no earlier sheet had, until all that can fit have had a turn.
 11. No two sheets of a run have the same answer while some square of my numbers is still unused.
+    With `--size`, that's every square of every choice of numbers that can hold one of my facts.
 12. A lesson is refused for its facts only if no puzzle could have any of them, and then nothing on the
     disk changes.
-13. A run changes or removes no file but the sheets and keys that it says it saved.
+13. A run changes or removes no file but the sheets, keys and summary that it says it saved. But one
+    that's killed, or whose disk breaks, just as a page goes into place may have replaced that page,
+    and may leave one sheet without a key.
+14. With `--size`, every sheet has exactly that many numbers, all from my pool, and they can hold one
+    of my facts.
+15. `--sheets all` ends at the first sheet by which every fact that can fit has been on one.
+16. The summary names a sheet beside a fact exactly when that sheet's key tallies the fact.
 
 ## Other rules
 - A cage has at most three cells. Only sums and products have three.
@@ -36,19 +40,34 @@
 - On the first sheet, doubles give way to the other facts.
 - 6 × 7 and 7 × 6 are one fact. A fact that's named twice is kept once.
 - A table ends at 12, unless the teacher says otherwise.
-- A square has from 2 to 12 whole numbers, each from 0 to 9999.
+- A square has from 2 to 12 whole numbers, each from 0 to 9999. A pool may have all 10,000.
+- With `--size`, reasons are judged against the whole pool, on the keys and the summary, in what's
+  printed and in refusing a lesson. A fact whose numbers merely weren't chosen gets "no room was found".
+- A mistake in `--size` is reported before a lesson is refused for its facts.
+- Numbers are chosen for the facts that have been on fewest sheets. The places that those don't need
+  go to the smallest numbers of the pool, and to 0 last.
+- If a sheet would give away over a third of its cells, other numbers are tried, with fewer facts if
+  need be. If none of those does better, the sheet with the most facts is saved, with its warning.
+- The count of sheets never changes what's on them, so `--sheets all` and that count make the same.
 - Every comma parts two numbers, so `--numbers 500,1,000` is 500, 1 and 0.
-- A key whose lists don't fit is made longer than the paper.
+- A key or a summary whose lists don't fit is made longer than the paper.
 - "No room was found" means that the search didn't fit the fact in. Enough sheets always will.
 - A key lists what its own sheet left out. The command prints what every sheet left out.
 - A lesson is refused if each of its facts has a reason other than "no room was found". The facts go
   to standard error, grouped by reason, and the exit code is 2.
 - An unused answer comes before a better fit for the facts. Once every square has been used, any answer
   may come again, and a run that gets that far says once from which sheet they repeat.
+- Squares that can hold no cage are used last, after the other squares of every choice of numbers. With
+  `--facts 8/4 --numbers 4,5,7,8`, they're sheets 545 to 576, which show their whole answer.
 - If more than a third of a sheet's cells are cages of one cell, that's said straight after its "Saved"
   line. The line suggests allowing + or x if neither is allowed.
 - An earlier run's pages are named, and never removed. They're each `sheet-K.svg` and `key-K.svg` whose
   K is digits with no leading zero and is above the count of sheets, in order of K, sheet before key.
-- After the sheets' own lines come the facts that were left out, the line on repeats, the line on
-  earlier pages, and last the seed.
+  Last comes `summary.svg`, if this run saves none.
+- After the sheets' own lines come the line on the summary, the facts that were left out, the line on
+  repeats, the line on earlier pages, and last the seed.
+- The summary writes "sheet 2" for one sheet and "sheets 2, 4" for several. It lists the facts that are
+  on no sheet as a key does, without their answers.
+- Two runs that save in one folder take turns, a whole run at a time.
 - If a page can't be written, as on a full disk, the old sheet and key of that number stay as they were.
+  So does the old summary, if it's the summary that can't be written, and the exit code is 1.
