@@ -21,6 +21,23 @@ import ./tally { Tally, cages_exercising, obstacles_are_real }
 type SheetCount = Int where it >= 1
 type TableEnd = Int where 1 <= it <= max_number
 
+// How many sheets to make. `all` is as many as it takes to cover the facts.
+type Sheets = all | exactly(SheetCount)
+
+Sheets is Shown {
+  fn text(self) -> Text {
+    if self is :exactly(count) { "{count}" } else { "all" }
+  }
+}
+
+Sheets is FromText {
+  misfit = "must be at least 1, or all"
+
+  fn read(text: Str) -> Sheets? {
+    if text == "all" { :all } else { :exactly(try SheetCount.of(try text.to_int())) }
+  }
+}
+
 data NothingFits { lesson: Lesson }
 
 // Makes arithmetic cage puzzles that practice the facts you name, each with a key, as SVG pages.
@@ -30,7 +47,7 @@ data Options {
   out: cli.File,  // the folder to save the pages in
   operations: cli.AnyText?,  // what cages may use, such as x,+ (default: what the facts use)
   up_to: TableEnd = 12,  // where a whole table ends
-  sheets: SheetCount = 1,  // how many puzzles to make
+  sheets: Sheets = :exactly(1),  // how many puzzles to make, or all to cover the facts
   seed: Int?,  // make the same puzzles again, from the seed at the foot of a page
   title: Text = "Arithmetic Cages",  // the heading of each page
 }
@@ -39,7 +56,8 @@ Options is cli.Cli {
   facts as "--facts LIST",
   numbers as "--numbers LIST",
   out as "--out FOLDER",
-  operations as "--operations LIST"
+  operations as "--operations LIST",
+  sheets as "--sheets N"
 }
 
 // Every sheet that's saved suits the lesson that was read from the command line.
@@ -181,6 +199,13 @@ fn refuse_if_nothing_fits(lesson: Lesson) {
   fail NothingFits { lesson }
 }
 
+fn Sheets.needs_another(self, made: Size, lesson: Lesson, on_no_sheet: [Fact]) -> Bool {
+  match self {
+    :all => on_no_sheet.any(fact => lesson.obstacle(fact) is none)
+    :exactly(count) => made < count
+  }
+}
+
 fn run(options: Options) {
   // A lesson is refused only if no sheet could have any of its facts, and before the disk is
   // touched.
@@ -220,8 +245,8 @@ fn run(options: Options) {
 
   seed = options.seed else Random.below(1_000_000)
   var maker = Maker.new(lesson, seed, Effort.usual(lesson.numbers.size))
-  var on_no_sheet = copy lesson.facts
-  for number in 1..=options.sheets {
+  var on_no_sheet = copy lesson.facts, made: Size = 0
+  while options.sheets.needs_another(made, lesson, on_no_sheet) {
     invariant on_no_sheet.all_distinct(fact => fact.key())
     invariant every fact: Fact {
       on_no_sheet.has(fact) == (lesson.facts.has(fact) and is_on_no_sheet(fact))
@@ -229,26 +254,27 @@ fn run(options: Options) {
 
     invariant every square: Square { maker.answers.has(square) == is_saved(square) }
 
+    made += 1
     sheet = maker.next_sheet()
-    save_pages(folder, sheet, lesson, Heading { title: copy options.title, sheet: number, seed })
+    save_pages(folder, sheet, lesson, Heading { title: copy options.title, sheet: made, seed })
 
     tally = Tally.of(sheet, lesson.facts)
     on_no_sheet.retain(fact => tally.left_out.has(fact))
     Console.print(
-      "Saved sheet-{number}.svg and key-{number}.svg, with {tally.requested.size} of your {lesson.facts.size} facts."
+      "Saved sheet-{made}.svg and key-{made}.svg, with {tally.requested.size} of your {lesson.facts.size} facts."
     )
 
-    if giveaway_warning(sheet.puzzle, lesson, number) is some(line) { Console.print(line) }
+    if giveaway_warning(sheet.puzzle, lesson, made) is some(line) { Console.print(line) }
   }
 
   print_left_out(lesson, on_no_sheet)
-  if maker.square_count is some(count) and count < options.sheets {
+  if maker.square_count is some(count) and count < made {
     Console.print(
       "These numbers have only {count} different answers, so answers repeat from sheet {count + 1}."
     )
   }
 
-  left_over = leftovers.among(io.list_names(folder), options.sheets)
+  left_over = leftovers.among(io.list_names(folder), made)
   if not left_over.is_empty() {
     Console.print("Left from an earlier run: {left_over.join(", ")}.")
   }

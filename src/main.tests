@@ -92,6 +92,40 @@ test "a fact is listed only if no sheet has it" with scenarios {
   })
 }
 
+// Expects `--sheets all` to end at the first sheet by which every fact that can fit has been on
+// one, and to make the same pages as that count does. Returns the count.
+fn expect_all_sheets(request: Request, seed: Int) -> Size {
+  run = run_command("{request.options()} --sheets all --seed {seed} --out all")
+  count = run.stdout.count("Saved sheet-")
+  expect run.exit_code == 0 and read_file("all/sheet-{count + 1}.svg") is none
+
+  expect_fair_run(request, count, seed)
+  for number in 1..=count {
+    for name in ["sheet-{number}", "key-{number}"] {
+      expect read_file("all/{name}.svg") == page(name)
+    }
+  }
+
+  keys = List.filled_by(count, at => page("key-{at + 1}"))
+  expect request.is_covered_by(keys) and not request.is_covered_by(keys[..count - 1])
+  count
+}
+
+test "all the sheets are just enough to cover the facts" (seed: u16) with scenarios {
+  set_time_limit(120s)
+  with_tool(() => {
+    _ = expect_all_sheets(random_request(seed).with_fitting_fact(), seed)
+  })
+}
+
+test "covering the facts may take more sheets than there are answers" with scenarios {
+  with_tool(() => {
+    run = run_command("--facts 6x6,7x7,6x7 --numbers 6,7 --sheets all --seed 1 --out out")
+    expect run.stdout.count("Saved sheet-") == 3 and not run.stdout.contains("Couldn't")
+    expect run.stdout.contains("only 2 different answers, so answers repeat from sheet 3.")
+  })
+}
+
 test "a double gets its turn, though it takes the room of two other facts" with scenarios {
   with_tool(() => {
     run = run_command("--facts 5+,5- --numbers 5-8 --sheets 3 --seed 1 --out out")
@@ -246,6 +280,11 @@ test "a mistake is explained, and nothing is saved" with scenarios {
     }
 
     expect run_command("{small} --sheets 0").exit_code == 2
+    expect run_command("{small} --sheets some") == CommandResult {
+      exit_code: 2,
+      stderr: "cages: --sheets must be at least 1, or all (see --help)\n",
+    }
+
     expect run_command("{small} --up-to 0").exit_code == 2
     expect run_command("--facts 6x --out out").exit_code == 2
     expect read_file("out/sheet-1.svg") is none

@@ -166,6 +166,11 @@ fn Request.omissions(self, found: [Problem]) -> List<Text> {
   omitted.map(fact => "{fact} ({@reason_to_omit(fact)})").sorted()
 }
 
+// Whether every fact that can fit is in the grid of one of these keys.
+pub fn Request.is_covered_by(self, keys: [Text]) -> Bool {
+  not @omissions(keys.flat_map(key => problems_on(key))).any(line => line.contains("no room"))
+}
+
 // Returns a line for each of the facts that was found, sorted.
 fn tally_lines(facts: [Problem], found: [Problem]) -> List<Text> {
   facts
