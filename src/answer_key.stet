@@ -3,6 +3,7 @@ import markup { Html }
 import ./drawing {
   Flow, Heading, bold, inner_width, margin, page_height, plain, stroke, text_width,
 }
+import ./facts { Fact }
 import ./grid
 import ./lesson { Lesson }
 import ./sheet { Sheet }
@@ -11,9 +12,9 @@ import ./tally { Line, Tally, fact_of }
 const grid_top = 96
 const largest_cell = 100
 const smallest_cell = 30
-const font_size = 14
+pub const font_size = 14
 const line_height = 22
-const footer_height = 40
+pub const footer_height = 40
 
 // Tally marks come in bundles of five, the last of which crosses the others.
 const mark_width = 5
@@ -31,16 +32,16 @@ fn tally_marks(count: Size, x: Int, y: Int) -> List<Html> {
   })
 }
 
-fn equation(line: Line) -> Text { "{line.fact} = {line.fact.answer()}" }
+pub fn equation(fact: Fact) -> Text { "{fact} = {fact.answer()}" }
 
-fn add_heading(edit flow: Flow, text: Str) {
+pub fn add_heading(edit flow: Flow, text: Str) {
   flow.bottom += 36
   flow.parts.push(bold(text, margin, flow.bottom, 16))
 }
 
 // Sets the lines in as many columns as fit, to be read downward.
 fn add_tally(edit flow: Flow, heading: Str, lines: [Line]) {
-  widest = lines.map(line => text_width(equation(line), font_size)).max() else return
+  widest = lines.map(line => text_width(equation(line.fact), font_size)).max() else return
   most = lines.map(line => line.cages).max() else return
   marks_width = most / 5 * bundle_width + most % 5 * mark_width + 2
   column_width = widest + marks_width + 56
@@ -51,12 +52,21 @@ fn add_tally(edit flow: Flow, heading: Str, lines: [Line]) {
   for at, line in lines {
     x = margin + at / rows * (inner_width / columns)
     y = flow.bottom + (at % rows + 1) * line_height
-    flow.parts.push(plain(equation(line), x, y, font_size))
+    flow.parts.push(plain(equation(line.fact), x, y, font_size))
     flow.parts += tally_marks(line.cages, x + widest + 8, y)
     flow.parts.push(plain("({line.cages})", x + widest + 8 + marks_width, y, font_size))
   }
 
   flow.bottom += rows * line_height
+}
+
+pub fn add_left_out(edit flow: Flow, lesson: Lesson, left_out: [Fact]) {
+  add_heading(edit flow, "Couldn't be worked in")
+  for obstacle, facts in lesson.by_obstacle(left_out) {
+    unbroken = facts.map(fact => "{fact}".replace(" ", "\u{a0}"))
+    flow.add_paragraph("{unbroken.join(", ")} ({obstacle})", font_size)
+    flow.bottom += 6
+  }
 }
 
 // Lays out all that goes below the grid, starting from a height of 0.
@@ -66,14 +76,8 @@ fn lists(tally: Tally, lesson: Lesson) -> Flow {
   add_tally(edit flow, "Cages for other facts", tally.others)
   if tally.left_out.is_empty() {
     add_heading(edit flow, "Every fact that you asked for is on this sheet.")
-    return flow
-  }
-
-  add_heading(edit flow, "Couldn't be worked in")
-  for obstacle, facts in lesson.by_obstacle(tally.left_out) {
-    unbroken = facts.map(fact => "{fact}".replace(" ", "\u{a0}"))
-    flow.add_paragraph("{unbroken.join(", ")} ({obstacle})", font_size)
-    flow.bottom += 6
+  } else {
+    add_left_out(edit flow, lesson, tally.left_out)
   }
 
   flow
@@ -98,5 +102,5 @@ pub fn draw(sheet: Sheet, lesson: Lesson, heading: Heading) -> Text {
     "<g transform='translate(0 {grid_top + size})'>\n{below.parts}</g>\n",
   ]
 
-  drawing.page(heading, name, height, body)
+  drawing.page(heading.title, name, heading.seed, height, body)
 }

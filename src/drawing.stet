@@ -62,15 +62,15 @@ pub fn Flow.add_paragraph(edit self, text: Str, size: Int) {
 }
 
 // Returns an SVG file, with the title above the body and a footer below it.
-pub fn page(heading: Heading, name: Str, height: Int, body: [Html]) -> Text {
-  title = bold(heading.title, margin, 48, size_to_fit(heading.title, inner_width, 28))
-  footer = plain("{name} · seed {heading.seed}", margin, height - 12, 11)
+pub fn page(title: Str, name: Str, seed: Int, height: Int, body: [Html]) -> Text {
+  header = bold(title, margin, 48, size_to_fit(title, inner_width, 28))
+  footer = plain("{name} · seed {seed}", margin, height - 12, 11)
   file: Html = """
     <svg xmlns='http://www.w3.org/2000/svg' width='{page_width / 4}mm' height='{height.ceil_div(4)}mm'
     viewBox='0 0 {page_width} {height}' font-family='Helvetica, Arial, Liberation Sans, sans-serif'>
-    <title>{heading.title}: {name}</title>
+    <title>{title}: {name}</title>
     <rect width='100%' height='100%' fill='white'/>
-    {title}{body}{footer}</svg>
+    {header}{body}{footer}</svg>
     """
 
   file.xml()

@@ -38,5 +38,5 @@ pub fn draw(puzzle: Puzzle, heading: Heading) -> Text {
   top = flow.bottom + 28
   size = min(puzzle.side() * largest_cell, min(inner_width, page_height - 40 - top))
   flow.parts.push(grid.draw(puzzle, top, size))
-  drawing.page(heading, "Sheet {heading.sheet}", page_height, flow.parts)
+  drawing.page(heading.title, "Sheet {heading.sheet}", heading.seed, page_height, flow.parts)
 }

@@ -16,6 +16,7 @@ import ./maker { Effort, Maker }
 import ./notation { Mistake }
 import ./puzzle { Puzzle, Square, is_latin }
 import ./sheet { Sheet, suits }
+import ./summary
 import ./tally { Tally, cages_exercising, obstacles_are_real }
 
 type SheetCount = Int where it >= 1
@@ -60,6 +61,8 @@ Options is cli.Cli {
   sheets as "--sheets N"
 }
 
+fn Options.has_summary(self) -> Bool { @sheets == :all }
+
 // Every sheet that's saved suits the lesson that was read from the command line.
 claim before save_pages(_, sheet, lesson, _) {
   suits(sheet, lesson) and any cli.read<Options>(_, _, _, _, _) returned options {
@@ -67,7 +70,14 @@ claim before save_pages(_, sheet, lesson, _) {
   }
 }
 
-claim never uses files except [io.list_names, io.make_folders, save_pages]
+claim never uses files except [
+  io.list_names,
+  io.make_folders,
+  io.Folder.open_to_edit,
+  io.Folder.lock,
+  save_pages,
+  save_summary,
+]
 
 fn read_lesson(options: Options) -> Lesson {
   claim if succeeds {
@@ -111,16 +121,10 @@ fn stage_page(
 // Both pages are written before anything old is touched, so a full disk changes nothing. Then the
 // old key goes, the sheet is replaced and the new key comes last, so that a run that's cut short
 // never leaves a key beside the wrong sheet.
-fn save_pages(path: Path, sheet: Sheet, lesson: Lesson, heading: Heading) {
+fn save_pages(folder: io.Folder, sheet: Sheet, lesson: Lesson, heading: Heading) {
   // It saves only this sheet's puzzle and its key, each under its own name, and removes only that
   // key.
-  claim never uses files except [
-    io.Folder.open_to_edit,
-    io.Folder.lock,
-    io.Folder.remove,
-    file_changes.save_many,
-    stage_page,
-  ]
+  claim never uses files except [io.Folder.remove, file_changes.save_many, stage_page]
   claim never uses SaveBatch.stage except [stage_page]
   claim before stage_page(_, _, name, page, _) {
     (name == "sheet-{heading.sheet}.svg" and page == handout.draw(sheet.puzzle, heading))
@@ -129,8 +133,6 @@ fn save_pages(path: Path, sheet: Sheet, lesson: Lesson, heading: Heading) {
 
   claim before io.Folder.remove(_, name, _) { name == "key-{heading.sheet}.svg" }
 
-  folder = io.Folder.open_to_edit(path)
-  _lock = folder.lock()
   (sheet_name, key_name) = ("sheet-{heading.sheet}.svg", "key-{heading.sheet}.svg")
   file_changes.save_many((edit keys) => {
     stage_page(edit keys, folder, key_name, answer_key.draw(sheet, lesson, heading), :anything)
@@ -138,6 +140,20 @@ fn save_pages(path: Path, sheet: Sheet, lesson: Lesson, heading: Heading) {
       stage_page(edit sheets, folder, sheet_name, handout.draw(sheet.puzzle, heading), :writable)
       folder.remove(key_name)
     })
+  })
+}
+
+fn save_summary(folder: io.Folder, sheets: [Sheet], lesson: Lesson, title: Str, seed: Int) {
+  // It saves only the summary of these sheets, under its own name.
+  claim never uses files except [file_changes.save_many, stage_page]
+  claim never uses SaveBatch.stage except [stage_page]
+  claim before stage_page(_, _, name, page, _) {
+    name == "summary.svg" and page == summary.draw(sheets, lesson, title, seed)
+  }
+
+  page = summary.draw(sheets, lesson, title, seed)
+  file_changes.save_many((edit batch) => {
+    stage_page(edit batch, folder, summary.file_name, page, :writable)
   })
 }
 
@@ -240,12 +256,15 @@ fn run(options: Options) {
   lesson = read_lesson(options)
   refuse_if_nothing_fits(lesson)
 
-  folder = options.out.path()
-  io.make_folders(folder)
+  // The lock lasts for the whole run, so that a summary is never of another run's sheets.
+  path = options.out.path()
+  io.make_folders(path)
+  folder = io.Folder.open_to_edit(path)
+  _lock = folder.lock()
 
   seed = options.seed else Random.below(1_000_000)
   var maker = Maker.new(lesson, seed, Effort.usual(lesson.numbers.size))
-  var on_no_sheet = copy lesson.facts, made: Size = 0
+  var on_no_sheet = copy lesson.facts, made: Size = 0, to_summarize = List<Sheet>()
   while options.sheets.needs_another(made, lesson, on_no_sheet) {
     invariant on_no_sheet.all_distinct(fact => fact.key())
     invariant every fact: Fact {
@@ -257,6 +276,7 @@ fn run(options: Options) {
     made += 1
     sheet = maker.next_sheet()
     save_pages(folder, sheet, lesson, Heading { title: copy options.title, sheet: made, seed })
+    if options.has_summary() { to_summarize.push(sheet) }
 
     tally = Tally.of(sheet, lesson.facts)
     on_no_sheet.retain(fact => tally.left_out.has(fact))
@@ -267,6 +287,14 @@ fn run(options: Options) {
     if giveaway_warning(sheet.puzzle, lesson, made) is some(line) { Console.print(line) }
   }
 
+  if options.has_summary() {
+    save_summary(folder, to_summarize, lesson, options.title, seed)
+    covered = lesson.facts.size - on_no_sheet.size
+    Console.print(
+      "Saved {summary.file_name}. Together the sheets have {covered} of your {lesson.facts.size} facts."
+    )
+  }
+
   print_left_out(lesson, on_no_sheet)
   if maker.square_count is some(count) and count < made {
     Console.print(
@@ -274,7 +302,12 @@ fn run(options: Options) {
     )
   }
 
-  left_over = leftovers.among(io.list_names(folder), made)
+  names = io.list_names(path)
+  var left_over = leftovers.among(names, made)
+  if not options.has_summary() and names.has(summary.file_name) {
+    left_over.push(summary.file_name)
+  }
+
   if not left_over.is_empty() {
     Console.print("Left from an earlier run: {left_over.join(", ")}.")
   }

@@ -6,7 +6,7 @@ import ./pictures { grid_of, texts }
 import ./reading { answer_on, cages_on }
 import ./requests {
   Problem, Request, expect_fair_pages, expect_true_key, expect_true_refusal, expect_true_report,
-  random_request,
+  expect_true_summary, random_request,
 }
 import ./samples { cage, lesson_of }
 
@@ -68,7 +68,8 @@ fn expect_fair_run(request: Request, sheets: Size, seed: Int) {
     expect_true_key(request, key)
   }
 
-  expect_true_report(request, keys, run.stdout)
+  expect_true_report(request, keys, false, run.stdout)
+  expect read_file("out/summary.svg") is none
 }
 
 test "the keys and the printed report are true of the sheets that a pupil gets" (seed: u16)
@@ -108,6 +109,8 @@ fn expect_all_sheets(request: Request, seed: Int) -> Size {
 
   keys = List.filled_by(count, at => page("key-{at + 1}"))
   expect request.is_covered_by(keys) and not request.is_covered_by(keys[..count - 1])
+  expect_true_report(request, keys, true, run.stdout)
+  expect_true_summary(request, keys, read_file("all/summary.svg") else panic("no summary"))
   count
 }
 
@@ -225,6 +228,35 @@ test "the notices come in order, between the sheets' own lines and the seed" wit
 
     expect run_command("--facts 6x7,6x9 --numbers 6,7 --sheets 3 --seed 1 --out out")
       == CommandResult { stdout: printed }
+  })
+}
+
+test "a summary replaces the old one, and any other run leaves it and names it last"
+    with scenarios {
+  with_tool(() => {
+    for name in ["summary", "key-2", "sheet-3"] { write_file("out/{name}.svg", "old") }
+    printed = """
+      Saved sheet-1.svg and key-1.svg, with 1 of your 3 facts.
+      Sheet 1 gives away 2 of its 4 cells.
+      Saved sheet-2.svg and key-2.svg, with 1 of your 3 facts.
+      Saved summary.svg. Together the sheets have 2 of your 3 facts.
+      Couldn't be worked in:
+        6 × 9 (needs a number that isn't in the square)
+      Left from an earlier run: sheet-3.svg.
+      To make the same puzzles again, use --seed 1.
+
+      """
+
+    expect run_command("--facts 6x7,6x6,6x9 --numbers 6,7 --sheets all --seed 1 --out out")
+      == CommandResult { stdout: printed }
+    saved = page("summary")
+    expect texts(saved)[0] == "Arithmetic Cages" and texts(saved).has("Summary · seed 1")
+
+    expect run_command("{small} --seed 2").stdout
+      .contains("\nLeft from an earlier run: sheet-2.svg, key-2.svg, sheet-3.svg, summary.svg.\n")
+    expect run_command("{small} --sheets 3 --seed 2").stdout
+      .contains("\nLeft from an earlier run: summary.svg.\n")
+    expect page("summary") == saved
   })
 }
 
@@ -372,6 +404,36 @@ test "a disk that fills up changes only the pages that were said to be saved" wi
   expect outcomes == Set.of([0, 1, 2])
 }
 
+test "a summary that can't be written leaves the old one as it was" with scenarios {
+  var outcomes = Set<(Bool, Bool)>()
+  for room in 0..9_000 by 500 {
+    with_tool(() => {
+      write_file("out/summary.svg", "old")
+      main_host().edit_disk(disk => { disk.free_bytes = room })
+      run = run_command("{small} --sheets all --seed 1")
+
+      (has_sheet, has_summary) =
+        (run.stdout.contains("Saved sheet"), run.stdout.contains("Saved summary"))
+      expect run.exit_code == if has_summary { 0 } else { 1 }
+      expect (page("summary") != "old") == has_summary
+      expect disk_contents().0.size == if has_sheet { 3 } else { 1 }
+      outcomes.add((has_sheet, has_summary))
+    })
+  }
+
+  expect outcomes == Set.of([(false, false), (true, false), (true, true)])
+}
+
+test "a folder in the summary's place is reported, and left alone" with scenarios {
+  with_tool(() => {
+    write_file("out/summary.svg/in the way", "mine")
+    failed = run_command("{small} --sheets all")
+    expect failed.exit_code == 1 and failed.stderr.contains("summary.svg")
+    expect not failed.stdout.contains("summary")
+      and read_file("out/summary.svg/in the way") == "mine"
+  })
+}
+
 test "a failing disk never leaves an old key beside a new sheet" with scenarios {
   for healthy_calls in 0..12 {
     with_tool(() => {
@@ -406,4 +468,9 @@ test "nor does one failed change, whichever it is" with scenarios {
 
 test "two runs at once don't mix a sheet of one with a key of the other" with scenarios {
   with_tool(() => check_concurrent("{small} --seed 1", "{small} --seed 2"))
+}
+
+test "nor a summary of one with the sheets of the other" with scenarios {
+  options = "--facts 6x7,6x6 --numbers 6,7 --sheets all --out out"
+  with_tool(() => check_concurrent("{options} --seed 1", "{options} --seed 2"))
 }

@@ -116,11 +116,15 @@ pub fn shaded_on(svg: Str) -> Set<Cell> {
   Set.of(boxes.map(box => cell_at(attribute(box, "x"), attribute(box, "y"))))
 }
 
-// Returns what's drawn between one of the key's headings and the next. It's "" if there's no such
-// heading.
+// Returns what's drawn between one of a page's headings and the next, or the footer. It's "" if
+// there's no such heading.
 fn section(key: Str, heading: Str) -> Str {
   rest = key.cut_text(">{heading}</text>\n").1 else return ""
-  rest.cut_text("font-weight='bold'").0.cut_text("</g>").0.cut_last('\n').0
+  rest
+    .cut_text("font-weight='bold'").0
+    .cut_text("</g>").0
+    .cut_text("font-size='11'").0
+    .cut_last('\n').0
 }
 
 // Returns a tally's lines, such as "6 × 7 = 42 || (2)", with a bar for each mark. Each count and
@@ -155,4 +159,16 @@ pub fn facts_with_reasons(lists: Str) -> List<Text> {
 
 pub fn left_out_on(key: Str) -> List<Text> {
   facts_with_reasons(texts(section(key, "Couldn&#39;t be worked in")).join(" "))
+}
+
+// Returns a summary's entries for the sheets and then for the facts, with wrapped lines rejoined.
+pub fn summary_on(svg: Str) -> List<Text> {
+  var entries = List<Text>()
+  for heading in ["The numbers on each sheet", "The facts that you asked for"] {
+    for line in texts(section(svg, heading)) {
+      if line.contains(":") { entries.push(line) } else { entries[entries.size - 1] += " {line}" }
+    }
+  }
+
+  entries
 }

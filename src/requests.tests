@@ -6,7 +6,8 @@ import ./model
 import ./pictures { attribute, grid_of, texts, view_box, writings }
 import ./puzzle { Cage, Square }
 import ./reading {
-  answer_on, cages_on, facts_with_reasons, left_out_on, puzzle_on, shaded_on, sign_of, tally_on,
+  answer_on, cages_on, facts_with_reasons, left_out_on, puzzle_on, shaded_on, sign_of, summary_on,
+  tally_on,
 }
 
 // A fact as the teacher writes it. The program's own Fact isn't used, so that it can be judged.
@@ -200,9 +201,34 @@ pub fn expect_true_key(request: Request, key: Str) {
   expect shaded_on(key) == Set.of(wanted.flat_map(cage => copy cage.cells))
 }
 
+// Expects the summary to give each key's numbers, and to name a sheet beside a fact exactly when
+// its key tallies the fact.
+pub fn expect_true_summary(request: Request, keys: [Text], summary: Str) {
+  var entries = List<Text>(), places = Map<Text, List<Text>>()
+  for at, key in keys {
+    numbers = answer_on(key).rows[0].sorted().map(number => "{number}")
+    entries.push("Sheet {at + 1}: {numbers.join(", ")}")
+    for line in tally_on(key, "Cages for each fact that you asked for (shaded)") {
+      places.get_or_insert(line.cut_text(" = ").0, []).push("{at + 1}")
+    }
+  }
+
+  for fact in request.distinct_facts() {
+    sheets = places.get("{fact}") else continue
+    answer =
+      model.answer_to(fact.left, fact.operation, fact.right) else panic("{fact} has no answer")
+    entries.push(
+      "{fact} = {answer}: sheet{if sheets.size > 1 { "s" } else { "" }} {sheets.join(", ")}"
+    )
+  }
+
+  expect summary_on(summary) == entries
+  expect left_out_on(summary).sorted() == request.omissions(keys.flat_map(key => problems_on(key)))
+}
+
 // Expects the command to have counted each key's facts and given cells, listed the facts that are
 // on none, and said when the answers repeat.
-pub fn expect_true_report(request: Request, keys: [Text], printed: Str) {
+pub fn expect_true_report(request: Request, keys: [Text], has_summary: Bool, printed: Str) {
   lines = printed.lines()
   asked = request.distinct_facts().size
   var opening = List<Text>()
@@ -221,6 +247,13 @@ pub fn expect_true_report(request: Request, keys: [Text], printed: Str) {
     }
   }
 
+  omissions = request.omissions(keys.flat_map(key => problems_on(key)))
+  if has_summary {
+    opening.push(
+      "Saved summary.svg. Together the sheets have {asked - omissions.size} of your {asked} facts."
+    )
+  }
+
   expect lines.first_items(opening.size).join("\n") == opening.join("\n")
 
   squares = [2, 12, 576][request.numbers.size - 2]
@@ -232,7 +265,6 @@ pub fn expect_true_report(request: Request, keys: [Text], printed: Str) {
       == "These numbers have only {squares} different answers, so answers repeat from sheet {squares + 1}."
   }
 
-  omissions = request.omissions(keys.flat_map(key => problems_on(key)))
   list = lines[opening.size..lines.size - 1 - Int(has_repeats)]
   expect list.first_items(1).join("")
     == if omissions.is_empty() { "" } else { "Couldn't be worked in:" }

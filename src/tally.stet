@@ -134,6 +134,16 @@ pub fn Tally.of(sheet: Sheet, requested: [Fact]) -> Tally {
   }
 }
 
+// Returns the numbers of the sheets whose keys tally the fact. The first sheet is number 1.
+pub fn sheets_with(sheets: [Sheet], fact: Fact) -> List<Int> {
+  var found = List<Int>()
+  for at, sheet in sheets {
+    if line_for(sheet, fact).cages > 0 { found.push(at + 1) }
+  }
+
+  found
+}
+
 // A teacher is never told that a fact can't be done, when some sheet for the lesson could have it.
 pub proof fn obstacles_are_real(lesson: Lesson, sheet: Sheet, fact: Fact) {
   require suits(sheet, lesson), lesson.obstacle(fact) is not none
