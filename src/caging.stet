@@ -2,8 +2,7 @@
 // cages by simulated annealing, keeping only the changes that leave the puzzle solvable.
 import random { Rng }
 import ./arithmetic { Operation }
-import ./lesson { Lesson }
-import ./puzzle { Cage, Cell, Puzzle, Square, all_cells }
+import ./puzzle { Cage, Cell, Numbers, Puzzle, Square, all_cells }
 import ./solver
 import ./squares { cage_shapes }
 import ./wishes { Wishes }
@@ -66,27 +65,28 @@ fn with_cage(
 // Returns the best cages that it finds in this many steps. They can be solved without guessing.
 pub fn find_cages(
   square: Square,
-  lesson: Lesson,
+  numbers: Numbers,
+  operations: [Operation],
   wishes: Wishes,
   steps: Size,
   edit rng: Rng,
 ) -> List<Cage> {
-  cells = all_cells(lesson.numbers.size)
-  shapes = cage_shapes(lesson.numbers.size) + cells.map(cell => [cell])
+  cells = all_cells(numbers.size)
+  shapes = cage_shapes(numbers.size) + cells.map(cell => [cell])
   var cages = cells.map(cell => given(square, cell))
   var score = wishes.score(cages, square)
   var best = cages, best_score = score
   for step in 0..steps {
     shape = shapes[rng.below(shapes.size)]
-    added = random_cage(square, shape, lesson.operations, edit rng) else continue
+    added = random_cage(square, shape, operations, edit rng) else continue
     if cages.has(added) { continue }
 
-    trial = with_cage(cages, added, square, lesson.operations, edit rng)
+    trial = with_cage(cages, added, square, operations, edit rng)
     trial_score = wishes.score(trial, square)
     progress = F64(step) / F64(steps)
     temperature = first_temperature + (last_temperature - first_temperature) * progress
     if rng.float() >= (F64(trial_score - score) / temperature).exp() { continue }
-    if solver.solve(Puzzle { numbers: copy lesson.numbers, cages: trial }) is none { continue }
+    if solver.solve(Puzzle { numbers: copy numbers, cages: trial }) is none { continue }
 
     (cages, score) = (trial, trial_score)
     if score > best_score { (best, best_score) = (cages, score) }

@@ -16,7 +16,14 @@ test "a new cage splits those that it overlaps, and their other cells merge or s
 test "however soon the search stops, its cages make a sheet" (steps: u8, seed: u8) {
   lesson = small_lesson("6x")
   var rng = random.new(seed)
-  cages = find_cages(small_answer(), lesson, Wishes.of(lesson), steps, edit rng)
+  cages = find_cages(
+    small_answer(),
+    lesson.numbers,
+    lesson.operations,
+    Wishes.of(lesson),
+    steps,
+    edit rng,
+  )
   sheet = Sheet.of(Puzzle { numbers: lesson.numbers, cages }, lesson.operations)
   expect sheet?.answer == small_answer()
 }
@@ -26,7 +33,7 @@ test "the same square is caged differently for different facts" {
     lesson = small_lesson(facts)
     wishes = Wishes.of(lesson)
     var rng = random.new(1)
-    cages = find_cages(small_answer(), lesson, wishes, 1000, edit rng)
+    cages = find_cages(small_answer(), lesson.numbers, lesson.operations, wishes, 1000, edit rng)
     expect cages.count(found => wishes.granted_by(found, small_answer()) is not none) >= 2
   }
 }

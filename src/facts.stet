@@ -17,6 +17,13 @@ pub fn Fact.answer(self) -> Int {
   @operation.apply(@left, @right) else panic("every Fact has an answer")
 }
 
+// Returns the numbers that a square needs for this fact. A double needs only one.
+pub fn Fact.numbers(self) -> List<Number> {
+  if @left == @right { [@left] } else { [@left, @right] }
+}
+
+pub fn Fact.is_among(self, numbers: [Number]) -> Bool { numbers.has(@left) and numbers.has(@right) }
+
 // 6 × 7 and 7 × 6 are one fact, since a cage can't tell them apart. They have the same key.
 pub fn Fact.key(self) -> Fact {
   if @operation.combines_many and @left > @right {

@@ -1,9 +1,37 @@
 // What the teacher asks for, and why some of it may be out of reach.
-import ./arithmetic { Operation, result_of }
+import ./arithmetic { Number, Operation, result_of }
 import ./facts { Fact }
-import ./puzzle { Numbers }
+import ./puzzle { Numbers, max_side }
 
-pub data Lesson { facts: List<Fact>, numbers: Numbers, operations: List<Operation> }
+// The numbers that a lesson's sheets may have.
+pub type Pool = List<Number>
+  where every i in 0..it.size {
+    every j in 0..i { it[i] != it[j] }
+  }
+
+pub type ChoiceSize = Int where 3 <= it <= max_side
+
+// Each sheet has `size` of the numbers, or all of them if there's no size.
+pub data Lesson {
+  facts: List<Fact>,
+  numbers: Pool,
+  operations: List<Operation>,
+  size: ChoiceSize? = none,
+} where if size is some(count) { count <= numbers.size } else { 2 <= numbers.size <= max_side }
+
+pub fn Lesson.side(self) -> Size { @size else @numbers.size }
+
+// Whether a sheet may have these numbers, whatever facts they can hold.
+pub fn Lesson.offers(self, numbers: Numbers) -> Bool {
+  size = @size else return numbers == @numbers
+  numbers.size == size and numbers.all(number => @numbers.has(number))
+}
+
+// Whether these numbers may be chosen for a sheet. If there's a size, they have to hold a fact.
+pub fn Lesson.is_choice(self, numbers: Numbers) -> Bool {
+  @offers(numbers)
+    and (@size is none or @facts.any(fact => fact.is_among(numbers) and @obstacle(fact) is none))
+}
 
 // Whether any cage can be made. Division alone makes none of 2, 3 and 7, for example.
 pub fn Lesson.has_cages(self) -> Bool {

@@ -11,10 +11,10 @@ import ./drawing { Heading }
 import ./facts { Fact }
 import ./handout
 import ./leftovers
-import ./lesson { Lesson }
+import ./lesson { ChoiceSize, Lesson, Pool }
 import ./maker { Effort, Maker }
 import ./notation { Mistake }
-import ./puzzle { Puzzle, Square, is_latin }
+import ./puzzle { Numbers, Puzzle, Square, is_latin }
 import ./sheet { Sheet, suits }
 import ./summary
 import ./tally { Tally, cages_exercising, obstacles_are_real }
@@ -44,7 +44,9 @@ data NothingFits { lesson: Lesson }
 // Makes arithmetic cage puzzles that practice the facts you name, each with a key, as SVG pages.
 data Options {
   facts: Text,  // facts and whole tables to practice, such as 6x,7x8,15-9,42/6
-  numbers: Text,  // from 2 to 12 numbers to fill the square with, such as 3,4,6-8
+  // from 2 to 12 numbers to fill the square with, such as 3,4,6-8, or a pool for --size
+  numbers: Text?,
+  size: ChoiceSize?,  // choose this many numbers for each sheet, to cover the facts
   out: cli.File,  // the folder to save the pages in
   operations: cli.AnyText?,  // what cages may use, such as x,+ (default: what the facts use)
   up_to: TableEnd = 12,  // where a whole table ends
@@ -61,7 +63,7 @@ Options is cli.Cli {
   sheets as "--sheets N"
 }
 
-fn Options.has_summary(self) -> Bool { @sheets == :all }
+fn Options.has_summary(self) -> Bool { @size is not none or @sheets == :all }
 
 // Every sheet that's saved suits the lesson that was read from the command line.
 claim before save_pages(_, sheet, lesson, _) {
@@ -79,11 +81,36 @@ claim never uses files except [
   save_summary,
 ]
 
+fn read_pool(options: Options, facts: [Fact]) -> Pool {
+  size = options.size else {
+    list = options.numbers
+      else fail Mistake { message: "give --numbers, or --size to have them chosen" }
+    return notation.read_numbers(list)
+  }
+
+  pool: Pool = if options.numbers is some(list) {
+    notation.read_pool(list)
+  } else {
+    var numbers = Set.of(facts.flat_map(fact => fact.numbers()))
+    for number in 1..=options.up_to { numbers.add(number) }
+    numbers.into_list().sorted()
+  }
+
+  if pool.size < size {
+    fail Mistake {
+      message: "--size {size} needs at least {size} numbers to choose from, not {pool.size}",
+    }
+  }
+
+  pool
+}
+
 fn read_lesson(options: Options) -> Lesson {
   claim if succeeds {
     result.facts == notation.read_facts(options.facts, options.up_to)
       and result.facts.all_distinct(fact => fact.key())
-      and result.numbers == notation.read_numbers(options.numbers)
+      and result.numbers == read_pool(options, result.facts)
+      and result.size == options.size
   }
 
   claim if succeeds {
@@ -97,14 +124,14 @@ fn read_lesson(options: Options) -> Lesson {
   }
 
   facts = notation.read_facts(options.facts, options.up_to)
-  numbers = notation.read_numbers(options.numbers)
+  numbers = read_pool(options, facts)
   operations = if options.operations is some(list) {
     notation.read_operations(list.text())
   } else {
     Set.of(facts.map(fact => fact.operation)).into_list()
   }
 
-  Lesson { facts, numbers, operations }
+  Lesson { facts, numbers, operations, size: options.size }
 }
 
 // Writes a page in full, but leaves the old one in its place until the batch ends.
@@ -236,8 +263,10 @@ fn run(options: Options) {
   // No answer is saved twice while some square is unused.
   claim before save_pages(_, sheet, lesson, _) {
     if is_saved(sheet.answer) {
-      every square: Square {
-        if is_latin(square, lesson.numbers) { is_saved(square) }
+      every numbers: Numbers {
+        every square: Square {
+          if lesson.is_choice(numbers) and is_latin(square, numbers) { is_saved(square) }
+        }
       }
     }
   }
@@ -263,7 +292,7 @@ fn run(options: Options) {
   _lock = folder.lock()
 
   seed = options.seed else Random.below(1_000_000)
-  var maker = Maker.new(lesson, seed, Effort.usual(lesson.numbers.size))
+  var maker = Maker.new(lesson, seed, Effort.usual(lesson.side()))
   var on_no_sheet = copy lesson.facts, made: Size = 0, to_summarize = List<Sheet>()
   while options.sheets.needs_another(made, lesson, on_no_sheet) {
     invariant on_no_sheet.all_distinct(fact => fact.key())

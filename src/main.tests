@@ -3,7 +3,7 @@ import server/scenarios {
   CommandResult, check_concurrent, main_host, read_file, run_command, set_disk_fault, write_file,
 }
 import ./pictures { grid_of, texts }
-import ./reading { answer_on, cages_on }
+import ./reading { answer_on, cages_on, puzzle_on }
 import ./requests {
   Problem, Request, expect_fair_pages, expect_true_key, expect_true_refusal, expect_true_report,
   expect_true_summary, random_request,
@@ -68,14 +68,20 @@ fn expect_fair_run(request: Request, sheets: Size, seed: Int) {
     expect_true_key(request, key)
   }
 
-  expect_true_report(request, keys, false, run.stdout)
-  expect read_file("out/summary.svg") is none
+  expect_true_report(request, keys, request.size is not none, run.stdout)
+  expect (read_file("out/summary.svg") is none) == (request.size is none)
+  if request.size is not none { expect_true_summary(request, keys, page("summary")) }
 }
 
 test "the keys and the printed report are true of the sheets that a pupil gets" (seed: u16)
     with scenarios {
   set_time_limit(120s)
   with_tool(() => expect_fair_run(random_request(seed), 1 + seed % 3, seed))
+}
+
+test "that holds when the numbers are chosen from a pool" (seed: u16) with scenarios {
+  set_time_limit(120s)
+  with_tool(() => expect_fair_run(random_request(seed, has_size: true), 1 + seed % 3, seed))
 }
 
 test "that holds for each operation by itself" with scenarios {
@@ -114,10 +120,11 @@ fn expect_all_sheets(request: Request, seed: Int) -> Size {
   count
 }
 
-test "all the sheets are just enough to cover the facts" (seed: u16) with scenarios {
+test "all the sheets are just enough to cover the facts" (seed: u16, has_size: Bool)
+    with scenarios {
   set_time_limit(120s)
   with_tool(() => {
-    _ = expect_all_sheets(random_request(seed).with_fitting_fact(), seed)
+    _ = expect_all_sheets(random_request(seed, has_size).with_fitting_fact(), seed)
   })
 }
 
@@ -280,6 +287,92 @@ test "three numbers have twelve answers, and a longer run says so once" with sce
   })
 }
 
+test "with a size, the line on repeats counts the squares of every choice" with scenarios {
+  with_tool(() => {
+    var printed = ""
+    for number in 1..=25 {
+      printed += "Saved sheet-{number}.svg and key-{number}.svg, with 1 of your 2 facts.\n"
+    }
+
+    printed += """
+      Saved summary.svg. Together the sheets have 1 of your 2 facts.
+      Couldn't be worked in:
+        6 × 13 (needs a number that isn't in the square)
+      These numbers have only 24 different answers, so answers repeat from sheet 25.
+      To make the same puzzles again, use --seed 1.
+
+      """
+
+    expect run_command("--facts 6x7,6x13 --numbers 6-9 --size 3 --sheets 25 --seed 1 --out out")
+      == CommandResult { stdout: printed }
+    expect Set.of(List.filled_by(24, at => answer_on(page("key-{at + 1}")))).size == 24
+  })
+}
+
+fn numbers_on(sheet: Int) -> Numbers { puzzle_on(page("sheet-{sheet}")).numbers }
+
+test "each sheet gets the numbers of a fact that's lacking, and small ones for the rest"
+    with scenarios {
+  with_tool(() => {
+    printed = """
+      Saved sheet-1.svg and key-1.svg, with 1 of your 3 facts.
+      Saved sheet-2.svg and key-2.svg, with 1 of your 3 facts.
+      Saved sheet-3.svg and key-3.svg, with 1 of your 3 facts.
+      Saved summary.svg. Together the sheets have 3 of your 3 facts.
+      To make the same puzzles again, use --seed 1.
+
+      """
+
+    expect run_command("--facts 6x7,8x9,4x12 --size 3 --sheets all --seed 1 --out out")
+      == CommandResult { stdout: printed }
+    expect [1, 2, 3].map(sheet => numbers_on(sheet)).sorted() == [[1, 4, 12], [1, 6, 7], [1, 8, 9]]
+
+    expect run_command("--facts 6x7,7x8 --numbers 6-9 --seed 2 --out out").stdout == """
+      Saved sheet-1.svg and key-1.svg, with 2 of your 2 facts.
+      Left from an earlier run: sheet-2.svg, key-2.svg, sheet-3.svg, key-3.svg, summary.svg.
+      To make the same puzzles again, use --seed 2.
+
+      """
+  })
+}
+
+test "the pool is the numbers given, or else 1 to the tables' end and those of the facts"
+    with scenarios {
+  (options, numbers) = each(
+    ("--facts 42/6 --up-to 2 --size 4", "1,2,6,42"),
+    ("--facts 6x7,30+40 --operations x --up-to 1 --size 5", "1,6,7,30,40"),
+    ("--facts 7x8 --numbers 0-20 --size 5", "1,2,3,7,8"),
+    ("--facts 7x8 --numbers 0,7,8,500,9999 --size 4", "7,8,500,9999"),
+    ("--facts 7x8 --numbers 0,7,8 --size 3", "0,7,8"),
+    ("--facts 7x0 --numbers 0-20 --size 3", "0,1,7"),
+  )
+
+  with_tool(() => {
+    expect run_command("{options} --seed 1 --out out").exit_code == 0
+    expect numbers_on(1) == notation.read_numbers(numbers)
+  })
+}
+
+test "a mistake about the size names it, and nothing is saved" with scenarios {
+  options = each(
+    "",
+    "--sheets all",
+    "--size 2",
+    "--size 13 --numbers 1-20",
+    "--size five",
+    "--size 5 --up-to 2",
+    "--size 3 --numbers 7",
+    "--size 4 --numbers 1-3",
+  )
+
+  with_tool(() => {
+    before = disk_contents()
+    refused = run_command("--facts 7x8 {options} --out out")
+    expect refused.exit_code == 2 and refused.stdout == "" and refused.stderr.contains("--size")
+    expect disk_contents() == before
+  })
+}
+
 test "a list of operations may begin with any of them" with scenarios {
   sign = each("+", "-", "x", "/")
   with_tool(() => {
@@ -332,6 +425,10 @@ test "a lesson in which no fact can fit is refused, and the disk is left alone" 
     (
       "--facts 6x7,8-8,7x8 --numbers 5-8 --operations +,-",
       "  6 × 7, 7 × 8 (multiplication isn't allowed)\n  8 − 8 (a cage of two can't hold the same number twice)",
+    ),
+    (
+      "--facts 9- --numbers 1-9 --size 4 --sheets all",
+      "  {List.filled_by(12, at => "{10 + at} − 9").join(", ")} (needs a number that isn't in the square)",
     ),
     ("--facts 6x6 --numbers 0,6", "  6 × 6 (a zero in the cage would give the answer away)"),
 

@@ -1,9 +1,9 @@
 // Makes a lesson's sheets, one after another.
 import random { Rng }
-import ./arithmetic { Number }
 import ./caging
+import ./choices
 import ./lesson { Lesson }
-import ./puzzle { Puzzle, Square, is_latin }
+import ./puzzle { Numbers, Puzzle, Square, is_latin }
 import ./sheet { Sheet, suits }
 import ./squares
 import ./tally { Tally }
@@ -29,13 +29,15 @@ pub type Maker {
   claim if @square_count is none {
     every answer in @answers { @taken.has(answer) }
   } else {
-    has_every_square(@answers, @lesson.numbers)
+    has_every_square(@answers, @lesson)
   }
   claim every square in @taken { @answers.has(square) }
 
-pub spec fn has_every_square(answers: [Square], numbers: [Number]) -> Bool {
-  every square: Square {
-    if is_latin(square, numbers) { answers.has(square) }
+pub spec fn has_every_square(answers: [Square], lesson: Lesson) -> Bool {
+  every numbers: Numbers {
+    every square: Square {
+      if lesson.is_choice(numbers) and is_latin(square, numbers) { answers.has(square) }
+    }
   }
 }
 
@@ -45,14 +47,15 @@ pub fn Maker.new(lesson: Lesson, seed: Int, effort: Effort) -> Maker {
   Maker { lesson, effort, rng: random.new(seed), wishes: Wishes.of(lesson), taken: Set() }
 }
 
-fn Maker.attempt(edit self) -> Sheet {
-  claim suits(result, @lesson) and not @taken.has(result.answer)
+fn Maker.attempt(edit self, numbers: Numbers, wishes: Wishes) -> Sheet {
+  claim result.puzzle.numbers == numbers and result.allowed == @lesson.operations
+  claim not @taken.has(result.answer)
   claim identical(self, Maker { ..old self, rng: @rng })
 
-  square = squares.promising_square(@lesson.numbers, @lesson.operations, @wishes, @taken, edit @rng)
-  steps = @effort.steps_per_cell * @lesson.numbers.size * @lesson.numbers.size
-  cages = caging.find_cages(square, @lesson, @wishes, steps, edit @rng)
-  sheet = Sheet.of(Puzzle { numbers: @lesson.numbers, cages }, @lesson.operations) else {
+  square = squares.promising_square(numbers, @lesson.operations, wishes, @taken, edit @rng)
+  steps = @effort.steps_per_cell * numbers.size * numbers.size
+  cages = caging.find_cages(square, numbers, @lesson.operations, wishes, steps, edit @rng)
+  sheet = Sheet.of(Puzzle { numbers, cages }, @lesson.operations) else {
     panic("the search proposed a puzzle that breaks a rule")
   }
 
@@ -62,23 +65,49 @@ fn Maker.attempt(edit self) -> Sheet {
 
 fn Maker.score(self, sheet: Sheet) -> Int { @wishes.score(sheet.puzzle.cages, sheet.answer) }
 
-// Whether some square that isn't taken could have a cage. With division alone, the last few may
-// have no number beside one that divides it.
-fn Maker.can_make_cage(self) -> Bool {
+// Whether the square isn't taken, and could have a cage. With division alone, the last few may have
+// no number beside one that divides it.
+fn Maker.can_cage(self, square: Square) -> Bool {
+  not @taken.has(square) and squares.has_room_for_cage(square, @lesson.operations)
+}
+
+fn Maker.can_make_cage(self, numbers: Numbers) -> Bool {
   // The first test spares a search through every square.
-  @lesson.has_cages() and squares.any_square(@lesson.numbers, square => {
-    not @taken.has(square) and squares.has_room_for_cage(square, @lesson.operations)
-  })
+  @lesson.has_cages() and squares.any_square(numbers, square => @can_cage(square))
 }
 
 // Whether a sheet is needlessly just its answer written out, or brings in none of the facts that
 // are still lacking. Another square can always do better, since any one cage fits among given
 // numbers. An unused one can bring in a fact too: with two or three numbers every square has room
 // for every fact, and with more, far more squares have room for each fact than there are facts.
-fn Maker.falls_short(self, sheet: Sheet) -> Bool {
+fn Maker.falls_short(self, sheet: Sheet, wishes: Wishes) -> Bool {
   cages = sheet.puzzle.cages
-  (cages.all(cage => cage.operation is none) and @can_make_cage())
-    or @wishes.are_stalled_by(cages, sheet.answer)
+  (cages.all(cage => cage.operation is none) and @can_make_cage(sheet.puzzle.numbers))
+    or wishes.are_stalled_by(cages, sheet.answer)
+}
+
+fn Maker.best_sheet(edit self, numbers: Numbers) -> Sheet {
+  require @lesson.is_choice(numbers)
+  claim suits(result, @lesson) and result.puzzle.numbers == numbers
+  claim not @taken.has(result.answer)
+  claim identical(self, Maker { ..old self, rng: @rng })
+
+  wishes = @wishes.among(numbers)
+  var best = @attempt(numbers, wishes)
+  for _ in 1..@effort.squares {
+    trial = @attempt(numbers, wishes)
+    if @score(trial) > @score(best) { best = trial }
+  }
+
+  while @falls_short(best, wishes) { best = @attempt(numbers, wishes) }
+  best
+}
+
+// The squares that can hold no cage wait until no choice of numbers has any other left.
+fn Maker.choose(self) -> Numbers {
+  choices.choose(@lesson, @wishes, square => @can_cage(square))
+    else choices.choose(@lesson, @wishes, square => not @taken.has(square))
+    else panic("no numbers can hold a fact")
 }
 
 fn Maker.note_answer(edit self, answer: Square) {
@@ -86,7 +115,7 @@ fn Maker.note_answer(edit self, answer: Square) {
   if @square_count is not none { return }
 
   @taken.add(answer)
-  if not squares.any_square(@lesson.numbers, square => not @taken.has(square)) {
+  if not choices.any_square(@lesson, square => not @taken.has(square)) {
     @square_count = @taken.size
     @taken.clear()
   }
@@ -97,16 +126,9 @@ fn Maker.note_answer(edit self, answer: Square) {
 pub fn Maker.next_sheet(edit self) -> Sheet {
   claim suits(result, @lesson) and @lesson == old @lesson
   claim @answers == old @answers + [result.answer]
-  claim if (old @answers).has(result.answer) { has_every_square(old @answers, @lesson.numbers) }
+  claim if (old @answers).has(result.answer) { has_every_square(old @answers, @lesson) }
 
-  var best = @attempt()
-  for _ in 1..@effort.squares {
-    trial = @attempt()
-    if @score(trial) > @score(best) { best = trial }
-  }
-
-  while @falls_short(best) { best = @attempt() }
-
+  best = @best_sheet(@choose())
   @note_answer(best.answer)
   for line in Tally.of(best, @lesson.facts).requested { @wishes.note_granted(line.fact) }
   best

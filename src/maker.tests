@@ -5,7 +5,7 @@ import ./puzzle { Numbers }
 import ./samples { lesson_of }
 
 fn sheets_for(lesson: Lesson, count: Size, seed: Int) -> List<Sheet> {
-  var maker = Maker.new(lesson, seed, Effort.usual(lesson.numbers.size))
+  var maker = Maker.new(lesson, seed, Effort.usual(lesson.side()))
   List.filled_by(count, _ => maker.next_sheet())
 }
 
@@ -103,8 +103,8 @@ test "thirty sheets of four numbers have thirty answers" {
 }
 
 // Makes a sheet for each square and one more, and returns all but that last one.
-fn expect_every_square_first(lesson: Lesson, seed: Int) -> List<Sheet> {
-  count = [2, 12, 576][lesson.numbers.size - 2]
+fn expect_every_square_first(lesson: Lesson, seed: Int, choices: Int = 1) -> List<Sheet> {
+  count = choices * [2, 12, 576][lesson.side() - 2]
   var maker = Maker.new(lesson, seed, hasty)
   var lacking = lesson.facts.filter(fact => lesson.obstacle(fact) is none)
   var sheets = List<Sheet>()
@@ -137,6 +137,25 @@ test "the squares with no room for a cage are used too, but last" {
   // 32 of the 576 squares have no 4 beside an 8.
   for at, sheet in sheets {
     expect sheet.puzzle.cages.any(cage => cage.cells.size > 1) == (at < 544)
+  }
+}
+
+test "with a size, that's every square of every choice that can hold a fact" {
+  (facts, numbers, choices) = each(
+    ("6x7", "0-7", 6),
+    ("6x6", "0,5,6,7", 3),
+    ("1x2,2x3,4x5,1+4", "1-5", 8),
+    ("6x,7x,6+,7-", "5-8", 4),
+  )
+
+  _ = expect_every_square_first(lesson_of(facts, numbers, "x,-", 3), 1, choices)
+}
+
+test "the squares with no room for a cage wait for those of the other choices" {
+  set_time_limit(120s)
+  sheets = expect_every_square_first(lesson_of("8/4", "4,5,7,8,9", "/", 4), 1, 3)
+  for at, sheet in sheets {
+    expect sheet.puzzle.cages.any(cage => cage.cells.size > 1) == (at < 3 * 544)
   }
 }
 

@@ -1,6 +1,7 @@
 // Reads the lists of facts, numbers and operations that a teacher types.
 import ./arithmetic { Number, Operation, max_number }
 import ./facts { Fact }
+import ./lesson { Pool }
 import ./puzzle { Numbers, max_side }
 
 pub data Mistake { message: Text }
@@ -23,7 +24,7 @@ fn items(list: Str) -> List<Str> { list.split(',').map(item => item.trim()) }
 fn read_number(text: Str) -> Number? { Number.of(try text.trim().parse_digits(10)) }
 
 // Reads numbers and ranges, as in "3,4,6-8", and sorts them.
-pub fn read_numbers(list: Str) -> Numbers {
+pub fn read_pool(list: Str) -> Pool {
   var numbers = List<Number>()
   for item in items(list) {
     (first, last) = item.cut('-')
@@ -38,7 +39,13 @@ pub fn read_numbers(list: Str) -> Numbers {
     }
   }
 
-  Numbers.of(numbers.sorted())
+  numbers.sorted()
+}
+
+// Reads a pool that's all to go in one square.
+pub fn read_numbers(list: Str) -> Numbers {
+  numbers = read_pool(list)
+  Numbers.of(numbers)
     else fail Mistake { message: "a square needs from 2 to {max_side} numbers, not {numbers.size}" }
 }
 

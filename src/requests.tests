@@ -17,21 +17,31 @@ Problem is Shown {
   fn text(self) -> Text { "{@left} {sign_of(@operation)} {@right}" }
 }
 
-pub data Request { facts: List<Problem>, numbers: List<Number>, operations: List<Operation> }
+pub data Request {
+  facts: List<Problem>,
+  numbers: List<Number>,
+  operations: List<Operation>,
+  size: Size? = none,
+}
+
+fn Request.side(self) -> Size { @size else @numbers.size }
 
 pub fn Request.options(self) -> Text {
   numbers = @numbers.map(number => "{number}").join(",")
   operations = @operations.map(operation => sign_of(operation)).join(",")
   facts = @facts.map(fact => "{fact}").join(",")
-  "--facts '{facts}' --numbers {numbers} --operations {operations}"
+  size = if @size is some(count) { " --size {count}" } else { "" }
+  "--facts '{facts}' --numbers {numbers} --operations {operations}{size}"
 }
 
-// A request with two to four small numbers, and facts that are mostly about those.
-pub fn random_request(seed: Int) -> Request {
+// A request with two to four small numbers, or with a size and up to seven to choose from, and
+// facts that are mostly about those.
+pub fn random_request(seed: Int, has_size: Bool = false) -> Request {
   var rng = random.new(seed)
   var pool: List<Number> = [0, 1, 2, 3, 4, 6, 7, 12]
   rng.shuffle(edit pool)
-  side = 2 + rng.below(3)
+  size: Size? = if has_size { 3 + rng.below(2) } else { none }
+  count = if size is some(side) { side + rng.below(4) } else { 2 + rng.below(3) }
 
   // Division alone might make no cage, and then no fact could be added to make the request fit.
   var operations = Operation.all.filter(_ => rng.below(2) == 0)
@@ -40,14 +50,14 @@ pub fn random_request(seed: Int) -> Request {
   var facts = List<Problem>()
   wanted = 1 + rng.below(12)
   while facts.size < wanted {
-    (left, right) = (pool[rng.below(side + 1)], pool[rng.below(side + 1)])
+    (left, right) = (pool[rng.below(count + 1)], pool[rng.below(count + 1)])
     operation = Operation.all[rng.below(4)]
     if model.answer_to(left, operation, right) is not none {
       facts.push(Problem { left, operation, right })
     }
   }
 
-  Request { facts, numbers: copy pool[..side], operations }
+  Request { facts, numbers: copy pool[..count], operations, size }
 }
 
 // Expects the whole grid to be on the page, below its text and above any lists, with its walls
@@ -79,7 +89,9 @@ pub fn expect_clear_layout(svg: Str) {
 // Solves the pupil's sheet, and expects the key to have that answer and no other to exist.
 pub fn expect_fair_pages(request: Request, sheet: Str, key: Str) {
   puzzle = puzzle_on(sheet)
-  expect puzzle.numbers == request.numbers.sorted()
+  expect puzzle.numbers.size == request.side()
+  expect puzzle.numbers == request.numbers.sorted().filter(number => puzzle.numbers.has(number))
+  expect Request { ..request, numbers: puzzle.numbers }.can_fit()
   expect model.all_solutions(puzzle) == [answer_on(key)]
   expect cages_on(key) == puzzle.cages
   expect_clear_layout(sheet)
@@ -152,6 +164,13 @@ fn Request.reason_to_omit(self, fact: Problem) -> Text {
 
 pub fn Request.can_fit(self) -> Bool {
   @facts.any(fact => @reason_to_omit(fact) == "no room was found")
+}
+
+// Counts the ways to choose a sheet's numbers so that they can hold a fact.
+pub fn Request.choice_count(self) -> Int {
+  var subsets: List<List<Number>> = [[]]
+  for number in @numbers { subsets += subsets.map(subset => subset + [number]) }
+  subsets.count(numbers => numbers.size == @side() and Request { ..self, numbers }.can_fit())
 }
 
 // Returns the request with a fact about its first two numbers added.
@@ -239,7 +258,7 @@ pub fn expect_true_report(request: Request, keys: [Text], has_summary: Bool, pri
     )
 
     given = cages_on(key).count(cage => cage.operation is none)
-    cells = request.numbers.size.pow(2)
+    cells = request.side().pow(2)
     is_limited = request.operations.all(operation => operation is :subtract | :divide)
     advice = if is_limited { " Try allowing + or x." } else { "" }
     if given > cells / 3 {
@@ -256,7 +275,7 @@ pub fn expect_true_report(request: Request, keys: [Text], has_summary: Bool, pri
 
   expect lines.first_items(opening.size).join("\n") == opening.join("\n")
 
-  squares = [2, 12, 576][request.numbers.size - 2]
+  squares = [2, 12, 576][request.side() - 2] * request.choice_count()
   has_repeats = keys.size > squares
   expect Set.of(keys.first_items(squares).map(key => answer_on(key))).size
     == min(keys.size, squares)

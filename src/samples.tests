@@ -1,6 +1,6 @@
 // Small puzzles for the tests to share.
 import ./arithmetic { Number, Operation }
-import ./lesson { Lesson }
+import ./lesson { ChoiceSize, Lesson }
 import ./notation
 import ./puzzle { Cage, Cell, Puzzle, Square }
 import ./sheet { Sheet }
@@ -29,11 +29,12 @@ pub fn small_sheet() -> Sheet {
   Sheet.of(small_puzzle(), [:multiply, :subtract]) else panic("the sample is a good puzzle")
 }
 
-pub fn lesson_of(facts: Str, numbers: Str, operations: Str) -> Lesson {
+pub fn lesson_of(facts: Str, numbers: Str, operations: Str, size: ChoiceSize? = none) -> Lesson {
   Lesson {
     facts: notation.read_facts(facts, 12),
-    numbers: notation.read_numbers(numbers),
+    numbers: notation.read_pool(numbers),
     operations: notation.read_operations(operations),
+    size,
   }
 }
 

@@ -39,9 +39,10 @@ spec fn divides_evenly(answer: Square, cage: Cage) -> Bool {
   (b != 0 and a % b == 0) or (a != 0 and b % a == 0)
 }
 
-// Whether the sheet has the lesson's numbers, and only the operations that the lesson allows.
+// Whether the sheet has numbers that the lesson offers, and only the operations that the lesson
+// allows.
 pub spec fn suits(sheet: Sheet, lesson: Lesson) -> Bool {
-  sheet.puzzle.numbers == lesson.numbers and every cage in sheet.puzzle.cages {
+  lesson.offers(sheet.puzzle.numbers) and every cage in sheet.puzzle.cages {
     if cage.operation is some(operation) { lesson.operations.has(operation) }
   }
 }

@@ -1,5 +1,6 @@
 // Scores cages by how well they serve a lesson. The searches only propose puzzles, so a change here
 // can make a sheet dull, but never wrong.
+import ./arithmetic { Number }
 import ./facts { Fact }
 import ./lesson { Lesson }
 import ./puzzle { Cage, Square }
@@ -32,6 +33,15 @@ pub fn Wishes.of(lesson: Lesson) -> Wishes {
 pub fn Wishes.note_granted(edit self, fact: Fact) {
   if edit @sheets_with.get(fact.key()) is some(count) { count += 1 }
   @is_first_sheet = false
+}
+
+// Returns the wishes that a square of these numbers could grant.
+pub fn Wishes.among(self, numbers: [Number]) -> Wishes {
+  Wishes { ..self, sheets_with: @sheets_with.filter((fact, _) => fact.is_among(numbers)) }
+}
+
+pub fn Wishes.rarest_first(self) -> List<Fact> {
+  @sheets_with.entry_list().sorted_by(entry => entry.value).map(entry => entry.key)
 }
 
 // Returns the key of the fact that the cage exercises, if it's one that's wished for.

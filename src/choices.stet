@@ -1,0 +1,64 @@
+// Chooses each sheet's numbers from a lesson's pool.
+import ./arithmetic { Number }
+import ./facts { Fact }
+import ./lesson { Lesson }
+import ./puzzle { Numbers, Square }
+import ./squares
+import ./wishes { Wishes }
+
+// Small numbers come first, and 0 comes last.
+fn in_order_of_preference(pool: [Number]) -> List<Number> {
+  pool.sorted_by(number => (number == 0, number))
+}
+
+// Fills the spare places so that the numbers have a wanted square. It tries every way to fill them
+// from the earlier spares before it uses a later one.
+fn completed(
+  chosen: [Number],
+  spares: [Number],
+  size: Size,
+  is_wanted: fn(Square) -> Bool,
+) -> Numbers? {
+  if chosen.size == size {
+    numbers: Numbers = chosen.sorted()
+    return if squares.any_square(numbers, is_wanted) { numbers } else { none }
+  }
+
+  for at, spare in spares {
+    if chosen.has(spare) { continue }
+    if completed(chosen + [spare], spares[..at], size, is_wanted) is some(numbers) {
+      return numbers
+    }
+  }
+
+  none
+}
+
+// Returns a choice that has a wanted square, and holds the earliest of these facts that it can.
+fn first_choice(
+  lesson: Lesson,
+  size: Size,
+  facts: [Fact],
+  is_wanted: fn(Square) -> Bool,
+) -> Numbers? {
+  spares = in_order_of_preference(lesson.numbers)
+  for fact in facts {
+    if lesson.obstacle(fact) is not none { continue }
+    if completed(fact.numbers(), spares, size, is_wanted) is some(numbers) { return numbers }
+  }
+
+  none
+}
+
+// Whether any square of any of the lesson's choices is wanted.
+pub fn any_square(lesson: Lesson, is_wanted: fn(Square) -> Bool) -> Bool {
+  size = lesson.size else return squares.any_square(lesson.numbers, is_wanted)
+  first_choice(lesson, size, lesson.facts, is_wanted) is not none
+}
+
+// Returns numbers for the next sheet that have a wanted square, unless there are none. A lesson
+// with no size always gets its own numbers.
+pub fn choose(lesson: Lesson, wishes: Wishes, is_wanted: fn(Square) -> Bool) -> Numbers? {
+  size = lesson.size else return lesson.numbers
+  first_choice(lesson, size, wishes.rarest_first(), is_wanted)
+}
