@@ -1,5 +1,6 @@
 // Chooses each sheet's numbers from a lesson's pool.
 import ./arithmetic { Number }
+import ./covering
 import ./facts { Fact }
 import ./lesson { Lesson }
 import ./puzzle { Numbers, Square }
@@ -60,5 +61,7 @@ pub fn any_square(lesson: Lesson, is_wanted: fn(Square) -> Bool) -> Bool {
 // with no size always gets its own numbers.
 pub fn choose(lesson: Lesson, wishes: Wishes, is_wanted: fn(Square) -> Bool) -> Numbers? {
   size = lesson.size else return lesson.numbers
-  first_choice(lesson, size, wishes.rarest_first(), is_wanted)
+  group = covering.best_group(wishes.due(), size)
+  completed(group, in_order_of_preference(lesson.numbers), size, is_wanted)
+    else first_choice(lesson, size, wishes.rarest_first(), is_wanted)
 }

@@ -3,7 +3,7 @@ import server/scenarios {
   CommandResult, check_concurrent, main_host, read_file, run_command, set_disk_fault, write_file,
 }
 import ./pictures { grid_of, texts }
-import ./reading { answer_on, cages_on, puzzle_on }
+import ./reading { answer_on, cages_on, left_out_on, puzzle_on }
 import ./requests {
   Problem, Request, expect_fair_pages, expect_true_key, expect_true_refusal, expect_true_report,
   expect_true_summary, random_request,
@@ -333,6 +333,33 @@ test "each sheet gets the numbers of a fact that's lacking, and small ones for t
       To make the same puzzles again, use --seed 2.
 
       """
+  })
+}
+
+test "a fact whose numbers merely weren't chosen is left out for want of room" with scenarios {
+  with_tool(() => {
+    printed = """
+      Saved sheet-1.svg and key-1.svg, with 3 of your 5 facts.
+      Saved summary.svg. Together the sheets have 3 of your 5 facts.
+      Couldn't be worked in:
+        9 × 12 (no room was found)
+        6 × 25 (needs a number that isn't in the square)
+      To make the same puzzles again, use --seed 1.
+
+      """
+
+    expect run_command("--facts 9x12,6x7,6x25,6x8,7x8 --numbers 1-20 --size 3 --seed 1 --out out")
+      == CommandResult { stdout: printed }
+    expect left_out_on(page(each("key-1", "summary")))
+      == ["9 × 12 (no room was found)", "6 × 25 (needs a number that isn't in the square)"]
+  })
+}
+
+test "the 6 and 7 times tables take at most five sheets of five" with scenarios {
+  with_tool(() => {
+    printed =
+      run_command("--facts 6x,7x --size 5 --sheets all --seed {each(1, 2, 3)} --out out").stdout
+    expect printed.contains("have 23 of your 23 facts") and printed.count("Saved sheet-") <= 5
   })
 }
 

@@ -40,6 +40,12 @@ pub fn Wishes.among(self, numbers: [Number]) -> Wishes {
   Wishes { ..self, sheets_with: @sheets_with.filter((fact, _) => fact.is_among(numbers)) }
 }
 
+// Returns the facts that have been on fewest sheets.
+pub fn Wishes.due(self) -> List<Fact> {
+  fewest = @sheets_with.values().min()
+  @sheets_with.filter((_, sheets) => sheets == fewest).keys()
+}
+
 pub fn Wishes.rarest_first(self) -> List<Fact> {
   @sheets_with.entry_list().sorted_by(entry => entry.value).map(entry => entry.key)
 }

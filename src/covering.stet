@@ -1,0 +1,52 @@
+// Finds a few numbers that hold many of the facts. It's greedy, so it may miss the best.
+import ./arithmetic { Number }
+import ./facts { Fact }
+
+// How many facts to try as a group's first. The time for a sheet grows with it.
+const starts = 32
+
+// Estimates how many of the facts could be on one sheet, where each number has only `side` cells.
+fn room_for(facts: [Fact], numbers: [Number], side: Size) -> Int {
+  var used = Map<Number, Int>(), count = 0
+  for fact in facts {
+    if not fact.is_among(numbers) { continue }
+
+    var trial = used
+    trial.increment(fact.left)
+    trial.increment(fact.right)
+    if trial.all((_, cells) => cells <= side) { (used, count) = (trial, count + 1) }
+  }
+
+  count
+}
+
+// Adds the number that completes the most facts, or else both numbers of a fact, if there's room.
+// Of equals, it takes the one that comes first in the facts.
+fn grown(group: [Number], facts: [Fact], side: Size) -> List<Number>? {
+  lacking = facts
+    .map(fact => fact.numbers().filter(number => not group.has(number)))
+    .filter(numbers => 1 <= numbers.size <= side - group.size)
+
+  var counts = Map<List<Number>, Int>()
+  for numbers in lacking { counts.increment(numbers) }
+  best = try counts.entry_list().min_by(entry => (entry.key.size, -entry.value))
+  group + best.key
+}
+
+// Facts whose numbers are in many others come first, since those numbers do the most work.
+fn busiest_first(facts: [Fact]) -> List<Fact> {
+  uses = facts.flat_map(fact => fact.numbers()).group_by(number => number)
+  facts.sorted_by(fact => -uses[fact.left].size - uses[fact.right].size)
+}
+
+// Returns up to `side` numbers, each of which is there for one of the facts.
+pub fn best_group(facts: [Fact], side: Size) -> List<Number> {
+  ranked = busiest_first(facts)
+  groups = ranked.first_items(starts).map(first => {
+    var group = first.numbers()
+    while grown(group, ranked, side) is some(larger) { group = larger }
+    group
+  })
+
+  groups.min_by(group => -room_for(ranked, group, side)) else []
+}

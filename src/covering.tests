@@ -1,0 +1,21 @@
+import ./notation { read_facts }
+
+fn group_for(facts: Str, side: Size) -> List<Number> {
+  best_group(read_facts(facts, 12), side).sorted()
+}
+
+test "a group has the numbers that hold the most facts" {
+  expect group_for("9x12,6x7,6x8,7x8", 3) == [6, 7, 8]
+  expect group_for("2x,20x30,30x40,20x40", 3) == [20, 30, 40]
+  expect group_for("6x7,8x9,4x12", 5) == [6, 7, 8, 9]
+}
+
+test "it leaves the places that no fact needs" {
+  expect group_for("7x8", 12) == [7, 8] and group_for("6x6", 3) == [6]
+}
+
+test "a number has only so many cells, however many facts it's in" {
+  expect room_for(read_facts("6x,6+", 12), [1, 2, 3, 6], 4) == 4
+  expect room_for(read_facts("6x6,6+6,6x1", 12), [1, 2, 3, 6], 4) == 2
+  expect group_for("6x,6+,7x", 5).has(7)
+}
