@@ -3,6 +3,7 @@ import ./arithmetic { Number }
 import ./covering
 import ./facts { Fact }
 import ./lesson { Lesson }
+import ./pairing { with_partners }
 import ./puzzle { Numbers, Square }
 import ./squares
 import ./wishes { Wishes }
@@ -57,11 +58,41 @@ pub fn any_square(lesson: Lesson, is_wanted: fn(Square) -> Bool) -> Bool {
   first_choice(lesson, size, lesson.facts, is_wanted) is not none
 }
 
-// Returns numbers for the next sheet that have a wanted square, unless there are none. A lesson
-// with no size always gets its own numbers.
-pub fn choose(lesson: Lesson, wishes: Wishes, is_wanted: fn(Square) -> Bool) -> Numbers? {
-  size = lesson.size else return lesson.numbers
-  group = covering.best_group(wishes.due(), size)
-  completed(group, in_order_of_preference(lesson.numbers), size, is_wanted)
-    else first_choice(lesson, size, wishes.rarest_first(), is_wanted)
+// Numbers for a sheet, and those of them whose facts it should aim for.
+pub data Candidate { numbers: Numbers, focus: List<Number> }
+
+// Returns choices to try for the next sheet, each with a wanted square. The first holds the most
+// facts. The later ones aim for fewer, and have more room for cages. A lesson with no size always
+// gets just its own numbers.
+pub fn candidates(
+  lesson: Lesson,
+  wishes: Wishes,
+  is_wanted: fn(Square) -> Bool,
+) -> List<Candidate> {
+  size = lesson.size else return [Candidate { numbers: lesson.numbers, focus: lesson.numbers }]
+  spares = in_order_of_preference(lesson.numbers)
+  nonzero = spares.filter(spare => spare != 0)
+  var found = List<Candidate>()
+  for group in covering.groups(wishes.due(), size) {
+    // Every number divides 0, but it's a partner only when the others won't do.
+    starts = [
+      group,
+      with_partners(group, nonzero, size, lesson),
+      with_partners(group, spares, size, lesson),
+    ]
+    for start in starts {
+      numbers = completed(start, spares, size, is_wanted) else continue
+      found.push_unique(Candidate {
+        numbers,
+        focus: if found.is_empty() { numbers } else { group },
+      })
+    }
+  }
+
+  if found.is_empty()
+      and first_choice(lesson, size, wishes.rarest_first(), is_wanted) is some(numbers) {
+    found.push(Candidate { numbers, focus: numbers })
+  }
+
+  found
 }

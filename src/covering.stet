@@ -39,14 +39,15 @@ fn busiest_first(facts: [Fact]) -> List<Fact> {
   facts.sorted_by(fact => -uses[fact.left].size - uses[fact.right].size)
 }
 
-// Returns up to `side` numbers, each of which is there for one of the facts.
-pub fn best_group(facts: [Fact], side: Size) -> List<Number> {
+// Returns the best group of up to `side` numbers, and then the smaller ones that it grew from. Each
+// number is there for one of the facts.
+pub fn groups(facts: [Fact], side: Size) -> List<List<Number>> {
   ranked = busiest_first(facts)
-  groups = ranked.first_items(starts).map(first => {
-    var group = first.numbers()
-    while grown(group, ranked, side) is some(larger) { group = larger }
-    group
+  series = ranked.first_items(starts).map(first => {
+    var stages: List<List<Number>> = [first.numbers()]
+    while grown(stages[0], ranked, side) is some(larger) { stages.insert(0, larger) }
+    stages
   })
 
-  groups.min_by(group => -room_for(ranked, group, side)) else []
+  series.min_by(stages => -room_for(ranked, stages[0], side)) else []
 }

@@ -1,7 +1,7 @@
 import ./notation { read_facts }
 
 fn group_for(facts: Str, side: Size) -> List<Number> {
-  best_group(read_facts(facts, 12), side).sorted()
+  groups(read_facts(facts, 12), side)[0].sorted()
 }
 
 test "a group has the numbers that hold the most facts" {
@@ -18,4 +18,8 @@ test "a number has only so many cells, however many facts it's in" {
   expect room_for(read_facts("6x,6+", 12), [1, 2, 3, 6], 4) == 4
   expect room_for(read_facts("6x6,6+6,6x1", 12), [1, 2, 3, 6], 4) == 2
   expect group_for("6x,6+,7x", 5).has(7)
+}
+
+test "the smaller groups follow, down to one fact" {
+  expect groups(read_facts("7/", 12)[1..], 4) == [[14, 7, 21, 28], [14, 7, 21], [14, 7]]
 }

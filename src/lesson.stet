@@ -33,12 +33,13 @@ pub fn Lesson.is_choice(self, numbers: Numbers) -> Bool {
     and (@size is none or @facts.any(fact => fact.is_among(numbers) and @obstacle(fact) is none))
 }
 
-// Whether any cage can be made. Division alone makes none of 2, 3 and 7, for example.
-pub fn Lesson.has_cages(self) -> Bool {
-  @operations.any(operation => {
-    @numbers.any(a => @numbers.any(b => a != b and result_of(operation, [a, b]) is not none))
-  })
+// Whether two numbers can be a cage. Only with division alone may they not.
+pub fn Lesson.can_pair(self, a: Number, b: Number) -> Bool {
+  a != b and @operations.any(operation => result_of(operation, [a, b]) is not none)
 }
+
+// Whether any cage can be made. Division alone makes none of 2, 3 and 7, for example.
+pub fn Lesson.has_cages(self) -> Bool { @numbers.any(a => @numbers.any(b => @can_pair(a, b))) }
 
 // Why a fact isn't on a sheet. All but `no_room` keep it off every sheet of the lesson.
 pub type Obstacle =

@@ -208,10 +208,9 @@ fn print_left_out(lesson: Lesson, left_out: [Fact]) {
 }
 
 fn giveaway_warning(puzzle: Puzzle, lesson: Lesson, number: Int) -> Text? {
-  given = puzzle.cages.count(cage => cage.cells.size == 1)
-  cells = puzzle.side() * puzzle.side()
-  if 3 * given <= cells { return none }
+  if not puzzle.gives_much_away() { return none }
 
+  (given, cells) = (puzzle.given_count(), puzzle.side() * puzzle.side())
   can_add_or_multiply = lesson.operations.has(:add) or lesson.operations.has(:multiply)
   advice = if can_add_or_multiply { "" } else { " Try allowing + or x." }
   "Sheet {number} gives away {given} of its {cells} cells.{advice}"

@@ -363,6 +363,29 @@ test "the 6 and 7 times tables take at most five sheets of five" with scenarios 
   })
 }
 
+test "so does dividing by 7, and no sheet gives much away" with scenarios {
+  with_tool(() => {
+    printed =
+      run_command("--facts 7/ --size 5 --sheets all --seed {each(1, 2, 3)} --out out").stdout
+    expect printed.contains("have 11 of your 12 facts.\nCouldn't be worked in:\n  7 ÷ 7 (a cage")
+    expect printed.count("Saved sheet-") <= 5 and not printed.contains("gives away")
+  })
+}
+
+test "two facts of division share a sheet that gives little away" with scenarios {
+  with_tool(() => {
+    printed = """
+      Saved sheet-1.svg and key-1.svg, with 2 of your 2 facts.
+      Saved summary.svg. Together the sheets have 2 of your 2 facts.
+      To make the same puzzles again, use --seed 1.
+
+      """
+
+    expect run_command("--facts 42/6,42/7 --size 5 --sheets all --seed 1 --out out")
+      == CommandResult { stdout: printed }
+  })
+}
+
 test "the pool is the numbers given, or else 1 to the tables' end and those of the facts"
     with scenarios {
   (options, numbers) = each(

@@ -1,7 +1,7 @@
 // Makes a lesson's sheets, one after another.
 import random { Rng }
 import ./caging
-import ./choices
+import ./choices { Candidate }
 import ./lesson { Lesson }
 import ./puzzle { Numbers, Puzzle, Square, is_latin }
 import ./sheet { Sheet, suits }
@@ -63,7 +63,11 @@ fn Maker.attempt(edit self, numbers: Numbers, wishes: Wishes) -> Sheet {
   sheet
 }
 
-fn Maker.score(self, sheet: Sheet) -> Int { @wishes.score(sheet.puzzle.cages, sheet.answer) }
+// With a size, giving little away comes before the facts.
+fn Maker.score(self, sheet: Sheet) -> (Bool, Int) {
+  is_fair = not @wishes.shuns_givens or not sheet.puzzle.gives_much_away()
+  (is_fair, @wishes.score(sheet.puzzle.cages, sheet.answer))
+}
 
 // Whether the square isn't taken, and could have a cage. With division alone, the last few may have
 // no number beside one that divides it.
@@ -86,13 +90,14 @@ fn Maker.falls_short(self, sheet: Sheet, wishes: Wishes) -> Bool {
     or wishes.are_stalled_by(cages, sheet.answer)
 }
 
-fn Maker.best_sheet(edit self, numbers: Numbers) -> Sheet {
-  require @lesson.is_choice(numbers)
-  claim suits(result, @lesson) and result.puzzle.numbers == numbers
+fn Maker.best_sheet(edit self, candidate: Candidate) -> Sheet {
+  require @lesson.is_choice(candidate.numbers)
+  claim suits(result, @lesson) and result.puzzle.numbers == candidate.numbers
   claim not @taken.has(result.answer)
   claim identical(self, Maker { ..old self, rng: @rng })
 
-  wishes = @wishes.among(numbers)
+  numbers = candidate.numbers
+  wishes = @wishes.among(candidate.focus)
   var best = @attempt(numbers, wishes)
   for _ in 1..@effort.squares {
     trial = @attempt(numbers, wishes)
@@ -104,10 +109,24 @@ fn Maker.best_sheet(edit self, numbers: Numbers) -> Sheet {
 }
 
 // The squares that can hold no cage wait until no choice of numbers has any other left.
-fn Maker.choose(self) -> Numbers {
-  choices.choose(@lesson, @wishes, square => @can_cage(square))
-    else choices.choose(@lesson, @wishes, square => not @taken.has(square))
-    else panic("no numbers can hold a fact")
+fn Maker.candidates(self) -> List<Candidate> {
+  with_cages = choices.candidates(@lesson, @wishes, square => @can_cage(square))
+  if not with_cages.is_empty() { return with_cages }
+  choices.candidates(@lesson, @wishes, square => not @taken.has(square))
+}
+
+// Returns the first candidate's sheet, unless it gives much away and a later one's doesn't.
+fn Maker.fairest_sheet(edit self) -> Sheet {
+  candidates = @candidates()
+  fullest = @best_sheet(candidates.first() else panic("no numbers can hold a fact"))
+  if not fullest.puzzle.gives_much_away() { return fullest }
+
+  for candidate in candidates[1..] {
+    sheet = @best_sheet(candidate)
+    if not sheet.puzzle.gives_much_away() { return sheet }
+  }
+
+  fullest
 }
 
 fn Maker.note_answer(edit self, answer: Square) {
@@ -128,7 +147,7 @@ pub fn Maker.next_sheet(edit self) -> Sheet {
   claim @answers == old @answers + [result.answer]
   claim if (old @answers).has(result.answer) { has_every_square(old @answers, @lesson) }
 
-  best = @best_sheet(@choose())
+  best = @fairest_sheet()
   @note_answer(best.answer)
   for line in Tally.of(best, @lesson.facts).requested { @wishes.note_granted(line.fact) }
   best

@@ -159,6 +159,47 @@ test "the squares with no room for a cage wait for those of the other choices" {
   }
 }
 
+// Returns sheets until every fact that can fit has been on one.
+fn covering_sheets(lesson: Lesson, seed: Int) -> List<Sheet> {
+  var maker = Maker.new(lesson, seed, Effort.usual(lesson.side()))
+  var lacking = lesson.facts.filter(fact => lesson.obstacle(fact) is none), sheets = List<Sheet>()
+  while not lacking.is_empty() {
+    sheet = maker.next_sheet()
+    tally = Tally.of(sheet, lacking)
+    expect not tally.requested.is_empty()
+    lacking = tally.left_out
+    sheets.push(sheet)
+  }
+
+  sheets
+}
+
+test "with division alone, other numbers or more sheets keep the given cells to a third" {
+  set_time_limit(120s)
+  (facts, numbers, size, most_sheets) = each(
+    ("7/", "1-84", 4, 5),
+    ("7/", "2-84", 5, 5),
+    ("11/", "1-132", 6, 3),
+    ("8/4", "4,6,7,8,9,25,35", 4, 1),
+    ("14/2,4/2,26/2", "2,4,9,10,13,14,26", 4, 2),
+    ("77/7", "0,2,3,5,7,13,77", 4, 1),
+  )
+
+  sheets = covering_sheets(lesson_of(facts, numbers, "/", size), each(1, 2))
+  expect sheets.size <= most_sheets
+  for sheet in sheets {
+    expect 3 * sheet.puzzle.cages.count(cage => cage.operation is none) <= size * size
+  }
+}
+
+test "if every choice gives much away, no sheet is spent on avoiding it" {
+  [sheet] = covering_sheets(lesson_of("4/2,6/2", "2,4,6,7,11,13", "/", 5), 1) else {
+    panic("one sheet can hold both facts")
+  }
+
+  expect sheet.puzzle.numbers == [2, 4, 6, 7, 11] and sheet.puzzle.gives_much_away()
+}
+
 test "a sheet is never just its answer, even if only one pair of numbers makes a cage" {
   lesson = lesson_of("9/3", "2,4,5,7", "/")
   var maker = Maker.new(lesson, 1, hasty)

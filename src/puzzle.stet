@@ -70,6 +70,11 @@ pub data Puzzle { numbers: Numbers, cages: List<Cage> }
 
 pub fn Puzzle.side(self) -> Size { @numbers.size }
 
+pub fn Puzzle.given_count(self) -> Size { @cages.count(cage => cage.cells.size == 1) }
+
+// Whether over a third of the cells show their number.
+pub fn Puzzle.gives_much_away(self) -> Bool { 3 * @given_count() > @side() * @side() }
+
 // A filled square, which may or may not be right.
 pub data Square { rows: List<List<Number>> }
 

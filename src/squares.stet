@@ -3,7 +3,7 @@ import random { Rng }
 import ./arithmetic { Number, Operation }
 import ./facts { Fact }
 import ./puzzle { Cell, Numbers, Square, all_cells, is_latin }
-import ./wishes { Wishes, cost }
+import ./wishes { Wishes, cost, given_number_cost }
 
 const rearrangements = 200
 
@@ -124,6 +124,19 @@ pub fn has_room_for_cage(square: Square, operations: [Operation]) -> Bool {
   })
 }
 
+// Counts the cells that are left over when cages of two are made in reading order.
+fn unpaired_cells(square: Square, shapes: [List<Cell>], operations: [Operation]) -> Int {
+  var paired = Set<Cell>()
+  for shape in shapes {
+    if shape.size != 2 or shape.any(cell => paired.has(cell)) { continue }
+    if operations.any(operation => square.cage(shape, operation) is not none) {
+      paired.extend(shape)
+    }
+  }
+
+  square.rows.size * square.rows.size - paired.size
+}
+
 // Estimates what the square's cages could score, without minding that they may overlap.
 fn promise(square: Square, shapes: [List<Cell>], operations: [Operation], wishes: Wishes) -> Int {
   var costs = Map<Fact, List<Int>>()
@@ -138,6 +151,10 @@ fn promise(square: Square, shapes: [List<Cell>], operations: [Operation], wishes
   }
 
   var total = 0
+  if wishes.shuns_givens {
+    total -= given_number_cost * unpaired_cells(square, shapes, operations)
+  }
+
   for fact, found in costs {
     cheapest = found.min() else panic("a fact is listed with its first cage")
     total += wishes.points(fact, found.size) - cheapest

@@ -16,17 +16,26 @@ const second_cage_points = 36
 // maker relies on that, since it searches again until a sheet has such a fact.
 const overdue_points = 1000
 
-const given_number_cost = 30
+pub const given_number_cost = 30
 const three_cell_cost = 5
 const max_easy_product = 60
 const max_product_cost = 50
 
 // The lesson's facts that a puzzle could have, by key, each with the number of sheets that had it.
-pub type Wishes { sheets_with: Map<Fact, Size>, is_first_sheet: Bool = true }
+// Only a lesson with a size shuns givens, so that the others' seeds make the sheets they always
+// did.
+pub type Wishes {
+  sheets_with: Map<Fact, Size>,
+  is_first_sheet: Bool = true,
+  pub readonly shuns_givens: Bool,
+}
 
 pub fn Wishes.of(lesson: Lesson) -> Wishes {
   within_reach = lesson.facts.filter(fact => lesson.obstacle(fact) is none)
-  Wishes { sheets_with: Map.of(within_reach, fact => (fact.key(), 0)) }
+  Wishes {
+    sheets_with: Map.of(within_reach, fact => (fact.key(), 0)),
+    shuns_givens: lesson.size is not none,
+  }
 }
 
 // Notes that a sheet has this fact, so that later sheets favor the others.
