@@ -4,13 +4,19 @@ import ./covering
 import ./facts { Fact }
 import ./lesson { Lesson }
 import ./pairing { with_partners }
-import ./puzzle { Numbers, Square }
+import ./puzzle { Numbers, Square, is_latin }
 import ./squares
 import ./wishes { Wishes }
 
 // Small numbers come first, and 0 comes last.
 fn in_order_of_preference(pool: [Number]) -> List<Number> {
   pool.sorted_by(number => (number == 0, number))
+}
+
+// Whether the numbers have all of those that are chosen, and the rest are spares.
+spec fn extends(numbers: [Number], chosen: [Number], spares: [Number]) -> Bool {
+  (every number in chosen { numbers.has(number) })
+    and every number in numbers { chosen.has(number) or spares.has(number) }
 }
 
 // Fills the spare places so that the numbers have a wanted square. It tries every way to fill them
@@ -21,12 +27,53 @@ fn completed(
   size: Size,
   is_wanted: fn(Square) -> Bool,
 ) -> Numbers? {
+  claim if result is none and chosen.size <= size {
+    every numbers: Numbers {
+      every square: Square {
+        if numbers.size == size and extends(numbers, chosen, spares) and is_latin(square, numbers) {
+          not is_wanted(square)
+        }
+      }
+    }
+  }
+
   if chosen.size == size {
-    numbers: Numbers = chosen.sorted()
-    return if squares.any_square(numbers, is_wanted) { numbers } else { none }
+    in_order: Numbers = chosen.sorted()
+    if squares.any_square(in_order, is_wanted) { return in_order }
+
+    prove every numbers: Numbers {
+      every square: Square {
+        if numbers.size == size and extends(numbers, chosen, spares) and is_latin(square, numbers) {
+          is_latin(square, in_order)
+        }
+      }
+    } by {
+      if numbers.size == size and extends(numbers, chosen, spares) {
+        pigeonhole(in_order, number => number, numbers)
+      }
+    }
+
+    return none
+  }
+
+  prove every numbers: Numbers {
+    if chosen.size < numbers.size { not extends(numbers, chosen, []) }
+  } by {
+    if extends(numbers, chosen, []) { pigeonhole(numbers, number => number, chosen) }
   }
 
   for at, spare in spares {
+    invariant every numbers: Numbers {
+      every square: Square {
+        if chosen.size < size
+            and numbers.size == size
+            and extends(numbers, chosen, spares[..at])
+            and is_latin(square, numbers) {
+          not is_wanted(square)
+        }
+      }
+    }
+
     if chosen.has(spare) { continue }
     if completed(chosen + [spare], spares[..at], size, is_wanted) is some(numbers) {
       return numbers
@@ -36,6 +83,19 @@ fn completed(
   none
 }
 
+// Whether no choice that could hold the fact has a wanted square.
+spec fn is_spent(fact: Fact, lesson: Lesson, size: Size, is_wanted: fn(Square) -> Bool) -> Bool {
+  size < 2 or lesson.obstacle(fact) is not none or every numbers: Numbers {
+    every square: Square {
+      if numbers.size == size
+          and extends(numbers, [fact.left, fact.right], lesson.numbers)
+          and is_latin(square, numbers) {
+        not is_wanted(square)
+      }
+    }
+  }
+}
+
 // Returns a choice that has a wanted square, and holds the earliest of these facts that it can.
 fn first_choice(
   lesson: Lesson,
@@ -43,8 +103,14 @@ fn first_choice(
   facts: [Fact],
   is_wanted: fn(Square) -> Bool,
 ) -> Numbers? {
+  claim if result is none {
+    every fact in facts { is_spent(fact, lesson, size, is_wanted) }
+  }
+
   spares = in_order_of_preference(lesson.numbers)
-  for fact in facts {
+  for at, fact in facts {
+    invariant every done in facts[..at] { is_spent(done, lesson, size, is_wanted) }
+
     if lesson.obstacle(fact) is not none { continue }
     if completed(fact.numbers(), spares, size, is_wanted) is some(numbers) { return numbers }
   }
@@ -54,6 +120,14 @@ fn first_choice(
 
 // Whether any square of any of the lesson's choices is wanted.
 pub fn any_square(lesson: Lesson, is_wanted: fn(Square) -> Bool) -> Bool {
+  claim if not result {
+    every numbers: Numbers {
+      every square: Square {
+        if lesson.is_choice(numbers) and is_latin(square, numbers) { not is_wanted(square) }
+      }
+    }
+  }
+
   size = lesson.size else return squares.any_square(lesson.numbers, is_wanted)
   first_choice(lesson, size, lesson.facts, is_wanted) is not none
 }

@@ -6,7 +6,7 @@ import file_changes { SaveBatch, SaveOptions }
 import io
 import system
 import ./answer_key
-import ./arithmetic { Operation, max_number }
+import ./arithmetic { Number, Operation, max_number }
 import ./drawing { Heading }
 import ./facts { Fact }
 import ./handout
@@ -81,7 +81,39 @@ claim never uses files except [
   save_summary,
 ]
 
+spec fn is_in_a_fact(number: Number, facts: [Fact]) -> Bool {
+  any fact in facts { fact.left == number or fact.right == number }
+}
+
+fn usual_pool(facts: [Fact], up_to: TableEnd) -> Pool {
+  claim every number: Number {
+    result.has(number) == (1 <= number <= up_to or is_in_a_fact(number, facts))
+  }
+
+  var numbers = Set<Number>()
+  for number in 1..=up_to { numbers.add(number) }
+  for at, fact in facts {
+    invariant every number: Number {
+      numbers.has(number) == (1 <= number <= up_to or is_in_a_fact(number, facts[..at]))
+    }
+
+    numbers.add(fact.left)
+    numbers.add(fact.right)
+  }
+
+  numbers.into_list().sorted()
+}
+
 fn read_pool(options: Options, facts: [Fact]) -> Pool {
+  claim if succeeds {
+    result
+      == if options.numbers is some(list) {
+        notation.read_pool(list)
+      } else {
+        usual_pool(facts, options.up_to)
+      }
+  }
+
   size = options.size else {
     list = options.numbers
       else fail Mistake { message: "give --numbers, or --size to have them chosen" }
@@ -91,9 +123,7 @@ fn read_pool(options: Options, facts: [Fact]) -> Pool {
   pool: Pool = if options.numbers is some(list) {
     notation.read_pool(list)
   } else {
-    var numbers = Set.of(facts.flat_map(fact => fact.numbers()))
-    for number in 1..=options.up_to { numbers.add(number) }
-    numbers.into_list().sorted()
+    usual_pool(facts, options.up_to)
   }
 
   if pool.size < size {
@@ -194,6 +224,21 @@ spec fn is_saved(answer: Square) -> Bool {
   any save_pages(_, sheet, _, _) returned _ { sheet.answer == answer }
 }
 
+// Whether some fact that can fit is on no sheet that has been saved.
+spec fn lacks_a_fact(lesson: Lesson) -> Bool {
+  any fact in lesson.facts { lesson.obstacle(fact) is none and is_on_no_sheet(fact) }
+}
+
+// Whether these have been saved as sheet 1, sheet 2 and so on, and no others have.
+spec fn are_the_saved_sheets(sheets: [Sheet]) -> Bool {
+  (every at in 0..sheets.size {
+    any save_pages(_, _, _, heading) returned _ { heading.sheet == at + 1 }
+  })
+    and every save_pages(_, sheet, _, heading) returned _ {
+      1 <= heading.sheet <= sheets.size and sheets[heading.sheet - 1] == sheet
+    }
+}
+
 // Returns an indented line for each reason that some of these facts are left out for.
 fn reasons(lesson: Lesson, left_out: [Fact]) -> Text {
   lesson.by_obstacle(left_out)
@@ -259,6 +304,37 @@ fn run(options: Options) {
 
   claim before save_pages(_, _, lesson, _) { refuse_if_nothing_fits(lesson) returned _ }
 
+  // With --size, a sheet has that many numbers, all from the pool, and they can hold a fact.
+  claim before save_pages(_, sheet, lesson, _) {
+    if options.size is some(size) {
+      sheet.puzzle.numbers.size == size
+        and (every number in sheet.puzzle.numbers { lesson.numbers.has(number) })
+        and any fact in lesson.facts {
+          lesson.obstacle(fact) is none
+            and sheet.puzzle.numbers.has(fact.left)
+            and sheet.puzzle.numbers.has(fact.right)
+        }
+    }
+  }
+
+  // With --sheets all, it saves a sheet only while a fact is lacking, and ends only once none is.
+  claim before save_pages(_, _, lesson, _) {
+    if options.sheets == :all { lacks_a_fact(lesson) }
+  }
+
+  claim before print_left_out(lesson, _) {
+    if options.sheets == :all { not lacks_a_fact(lesson) }
+  }
+
+  // The summary comes after the last key, and is of just the sheets that were saved, each under its
+  // own number.
+  claim if succeeds and options.has_summary() { save_summary returned _ }
+  claim if not options.has_summary() { save_summary never called }
+  claim before save_pages(_, _, _, _) { save_summary never called }
+  claim before save_summary(_, sheets, lesson, _, _) {
+    read_lesson(options) returned lesson and are_the_saved_sheets(sheets)
+  }
+
   // No answer is saved twice while some square is unused.
   claim before save_pages(_, sheet, lesson, _) {
     if is_saved(sheet.answer) {
@@ -300,6 +376,13 @@ fn run(options: Options) {
     }
 
     invariant every square: Square { maker.answers.has(square) == is_saved(square) }
+    invariant if options.has_summary() {
+      to_summarize.size == made and are_the_saved_sheets(to_summarize)
+    }
+
+    prove if options.sheets == :all { lacks_a_fact(lesson) } by {
+      prove any fact in on_no_sheet { lesson.obstacle(fact) is none and on_no_sheet.has(fact) }
+    }
 
     made += 1
     sheet = maker.next_sheet()

@@ -117,6 +117,10 @@ fn Maker.candidates(self) -> List<Candidate> {
 
 // Returns the first candidate's sheet, unless it gives much away and a later one's doesn't.
 fn Maker.fairest_sheet(edit self) -> Sheet {
+  claim suits(result, @lesson) and @lesson.is_choice(result.puzzle.numbers)
+  claim not @taken.has(result.answer)
+  claim identical(self, Maker { ..old self, rng: @rng })
+
   candidates = @candidates()
   fullest = @best_sheet(candidates.first() else panic("no numbers can hold a fact"))
   if not fullest.puzzle.gives_much_away() { return fullest }
@@ -144,6 +148,7 @@ fn Maker.note_answer(edit self, answer: Square) {
 // that they all lack, if any such fact is within reach, and a new answer, if any square is unused.
 pub fn Maker.next_sheet(edit self) -> Sheet {
   claim suits(result, @lesson) and @lesson == old @lesson
+  claim @lesson.is_choice(result.puzzle.numbers)
   claim @answers == old @answers + [result.answer]
   claim if (old @answers).has(result.answer) { has_every_square(old @answers, @lesson) }
 

@@ -136,8 +136,17 @@ pub fn Tally.of(sheet: Sheet, requested: [Fact]) -> Tally {
 
 // Returns the numbers of the sheets whose keys tally the fact. The first sheet is number 1.
 pub fn sheets_with(sheets: [Sheet], fact: Fact) -> List<Int> {
+  claim every number: Int {
+    result.has(number)
+      == (1 <= number <= sheets.size and cages_exercising(sheets[number - 1], fact) > 0)
+  }
+
   var found = List<Int>()
   for at, sheet in sheets {
+    invariant every number: Int {
+      found.has(number) == (1 <= number <= at and cages_exercising(sheets[number - 1], fact) > 0)
+    }
+
     if line_for(sheet, fact).cages > 0 { found.push(at + 1) }
   }
 
