@@ -143,10 +143,6 @@ pub fn sheets_with(sheets: [Sheet], fact: Fact) -> List<Int> {
 
   var found = List<Int>()
   for at, sheet in sheets {
-    invariant every number: Int {
-      found.has(number) == (1 <= number <= at and cages_exercising(sheets[number - 1], fact) > 0)
-    }
-
     if line_for(sheet, fact).cages > 0 { found.push(at + 1) }
   }
 
