@@ -148,12 +148,10 @@ pub fn candidates(
   nonzero = spares.filter(spare => spare != 0)
   var found = List<Candidate>()
   for group in covering.groups(wishes.due(), size) {
+    var starts: List<List<Number>> = [group, with_partners(group, nonzero, size, lesson)]
+
     // Every number divides 0, but it's a partner only when the others won't do.
-    starts = [
-      group,
-      with_partners(group, nonzero, size, lesson),
-      with_partners(group, spares, size, lesson),
-    ]
+    if spares.has(0) { starts.push(with_partners(group, spares, size, lesson)) }
     for start in starts {
       numbers = completed(start, spares, size, is_wanted) else continue
       found.push_unique(Candidate {

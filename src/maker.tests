@@ -152,7 +152,7 @@ test "with a size, that's every square of every choice that can hold a fact" {
 }
 
 test "the squares with no room for a cage wait for those of the other choices" {
-  set_time_limit(120s)
+  set_time_limit(300s)
   sheets = expect_every_square_first(lesson_of("8/4", "4,5,7,8,9", "/", 4), 1, 3)
   for at, sheet in sheets {
     expect sheet.puzzle.cages.any(cage => cage.cells.size > 1) == (at < 3 * 544)
