@@ -27,6 +27,15 @@ done > answers
 test "$(wc -w < answers)" -eq $((576 * 16))
 test "$(sort -u answers | wc -l)" -eq 576
 
+# The largest pool, whose spare places still go to small numbers.
+"$PROGRAM" --facts 7x8 --numbers 0-9999 --size 5 --sheets all --seed 1 --out pool > printed
+test "$(ls pool | tr '\n' ' ')" = 'key-1.svg sheet-1.svg summary.svg '
+expect_text pool/summary.svg '>Sheet 1: 1, 2, 3, 7, 8<'
+
+# The longest table, at the largest size.
+"$PROGRAM" --facts 1x --up-to 9999 --size 12 --sheets 2 --seed 1 --out long > printed
+expect_text printed 'Saved summary.svg. Together the sheets have 22 of your 9999 facts.'
+
 # A link at a sheet's name is refused, and neither the file behind it nor the old key changes.
 mkdir linked
 echo mine > linked/notes.txt
@@ -34,6 +43,11 @@ echo old > linked/key-1.svg
 ln -s notes.txt linked/sheet-1.svg
 if "$PROGRAM" --facts 6x7 --numbers 6,7 --out linked 2> printed; then exit 1; fi
 test "$(cat linked/notes.txt linked/key-1.svg | tr '\n' ' ')" = 'mine old '
+
+# So is a link at the summary's name.
+ln -s ../linked/notes.txt week3/summary.svg
+if "$PROGRAM" --facts 6x7 --size 3 --out week3 > printed 2>&1; then exit 1; fi
+test "$(cat week3/summary.svg)" = mine
 
 "$PROGRAM" --help > printed
 expect_text printed '--facts LIST'
