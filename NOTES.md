@@ -1,11 +1,11 @@
 # Notes
 
 ## Open questions
-- **Should a run that stops early remove the old summary?** The summary is saved last, and an old one
-  must stay as it was if the new one can't be written. So after a run that fails or is killed, last
-  week's summary may lie beside this week's sheets, and only the seeds at their feet tell them apart.
-  Rule 16 is taken to be about the summary's own run. The alternative is to remove the old summary
-  before the first sheet is saved, and lose it if the run then fails.
+- **Is "needs a result above N" the right reason for a double whose own answer is within N?** A double
+  only fits in a cage of three, and the limit holds for that whole cage. So with `--numbers 6-9
+  --max-result 144`, 6 × 6 can't fit, since its smallest cage is 6 × 6 × 7 = 252. It's listed as
+  "6 × 6 (needs a result above 144)", which is true of the cage, but may puzzle someone who thinks of
+  36. The alternative is a reason of its own, which the ticket doesn't give.
 
 ## Rules that must always hold
 1. Each puzzle has exactly one solution, and it's the one on the key.
@@ -30,6 +30,9 @@
     of my facts.
 15. `--sheets all` ends at the first sheet by which every fact that can fit has been on one.
 16. The summary names a sheet beside a fact exactly when that sheet's key tallies the fact.
+17. With `--max-result N`, no cage of two or three cells, on any sheet or key, has a result above N.
+18. Without `--max-result`, the same options and seed print and save just what they did before there
+    was such an option.
 
 ## Other rules
 - A cage has at most three cells. Only sums and products have three.
@@ -37,13 +40,17 @@
 - A double, such as 6 × 6, counts when it's the first step of a cage of three, as in 6 × 6 × 2. Any
   other fact counts only when a cage holds just its two numbers.
 - A double doesn't count in a product that also has a 0, since the 0 gives the answer away.
+- A fact "needs a result above N" if its answer is above `--max-result`, or if it's a double and every
+  cage of three that could hold it is. Any other reason but "no room was found" comes before that one.
 - On the first sheet, doubles give way to the other facts.
 - 6 × 7 and 7 × 6 are one fact. A fact that's named twice is kept once.
 - A table ends at 12, unless the teacher says otherwise.
 - A square has from 2 to 12 whole numbers, each from 0 to 9999. A pool may have all 10,000.
 - With `--size`, reasons are judged against the whole pool, on the keys and the summary, in what's
   printed and in refusing a lesson. A fact whose numbers merely weren't chosen gets "no room was found".
-- A mistake in `--size` is reported before a lesson is refused for its facts.
+- With `--size` and `--max-result`, numbers can hold a double only if one of them keeps its cage within
+  the limit. So a sheet may get a 1 for the sake of 7 × 7, or a 0 for 6 + 6.
+- A mistake in `--size` or `--max-result` is reported before a lesson is refused for its facts.
 - Numbers are chosen for the facts that have been on fewest sheets. The places that those don't need
   go to the smallest numbers of the pool, and to 0 last.
 - If a sheet would give away over a third of its cells, other numbers are tried, with fewer facts if
@@ -71,3 +78,5 @@
 - Two runs that save in one folder take turns, a whole run at a time.
 - If a page can't be written, as on a full disk, the old sheet and key of that number stay as they were.
   So does the old summary, if it's the summary that can't be written, and the exit code is 1.
+- A run that stops early leaves the old summary alone, so it may lie beside newer sheets. The seeds at
+  their feet tell them apart. Rule 16 is about the summary's own run.
