@@ -571,6 +571,16 @@ test "a summary that can't be written leaves the old one as it was" with scenari
   expect outcomes == Set.of([(false, false), (true, false), (true, true)])
 }
 
+test "so does a run that stops early, after it has saved a sheet" with scenarios {
+  with_tool(() => {
+    write_file("out/summary.svg", "old")
+    write_file("out/sheet-2.svg/in the way", "mine")
+    failed = run_command("--facts 6x7,6x6 --numbers 6,7 --sheets all --seed 1 --out out")
+    expect failed.exit_code == 1 and failed.stdout.count("Saved ") == 1
+    expect page("summary") == "old"
+  })
+}
+
 test "a folder in the summary's place is reported, and left alone" with scenarios {
   with_tool(() => {
     write_file("out/summary.svg/in the way", "mine")
