@@ -4,6 +4,14 @@ pub const max_number = 9999
 
 pub type Number = Int where 0 <= it <= max_number
 
+// The largest result that a cage of two or three cells may have.
+pub type MaxResult = Int where it >= 1
+
+pub fn is_within(amount: Int, max_result: MaxResult?) -> Bool {
+  limit = max_result else return true
+  amount <= limit
+}
+
 // `combines_many` is true if the numbers may come in any order, so that a cage can have three.
 pub table Operation | symbol: Str | noun: Str        | combines_many: Bool {
   add               | "+"         | "addition"       | true

@@ -1,7 +1,7 @@
 // Groups a square's cells into cages. It starts with every number given, and merges and splits
 // cages by simulated annealing, keeping only the changes that leave the puzzle solvable.
 import random { Rng }
-import ./arithmetic { Operation }
+import ./lesson { Lesson }
 import ./puzzle { Cage, Cell, Numbers, Puzzle, Square, all_cells }
 import ./solver
 import ./squares { cage_shapes }
@@ -15,22 +15,16 @@ fn given(square: Square, cell: Cell) -> Cage {
   Cage { cells: [cell], operation: none, result: square.at(cell) }
 }
 
-fn random_cage(square: Square, cells: [Cell], operations: [Operation], edit rng: Rng) -> Cage? {
+fn random_cage(square: Square, cells: [Cell], lesson: Lesson, edit rng: Rng) -> Cage? {
   if cells is [cell] { return given(square, cell) }
-  rng.choice(operations.filter_map(operation => square.cage(cells, operation)))
+  rng.choice(lesson.operations.filter_map(operation => lesson.cage(square, cells, operation)))
 }
 
 // Merges a loose cell with a lone cell beside it, or else gives its number.
-fn rehome(
-  edit cages: List<Cage>,
-  cell: Cell,
-  square: Square,
-  operations: [Operation],
-  edit rng: Rng,
-) {
+fn rehome(edit cages: List<Cage>, cell: Cell, square: Square, lesson: Lesson, edit rng: Rng) {
   for at, cage in cages {
     if cage.cells is [other] and other.touches(cell) {
-      cages[at] = random_cage(square, [other, cell], operations, edit rng) else continue
+      cages[at] = random_cage(square, [other, cell], lesson, edit rng) else continue
       return
     }
   }
@@ -44,7 +38,7 @@ fn with_cage(
   cages: [Cage],
   added: Cage,
   square: Square,
-  operations: [Operation],
+  lesson: Lesson,
   edit rng: Rng,
 ) -> List<Cage> {
   var kept = List<Cage>(), loose = List<Cell>()
@@ -57,7 +51,7 @@ fn with_cage(
   }
 
   rng.shuffle(edit loose)
-  for cell in loose { rehome(edit kept, cell, square, operations, edit rng) }
+  for cell in loose { rehome(edit kept, cell, square, lesson, edit rng) }
   kept.push(added)
   kept
 }
@@ -66,7 +60,7 @@ fn with_cage(
 pub fn find_cages(
   square: Square,
   numbers: Numbers,
-  operations: [Operation],
+  lesson: Lesson,
   wishes: Wishes,
   steps: Size,
   edit rng: Rng,
@@ -78,10 +72,10 @@ pub fn find_cages(
   var best = cages, best_score = score
   for step in 0..steps {
     shape = shapes[rng.below(shapes.size)]
-    added = random_cage(square, shape, operations, edit rng) else continue
+    added = random_cage(square, shape, lesson, edit rng) else continue
     if cages.has(added) { continue }
 
-    trial = with_cage(cages, added, square, operations, edit rng)
+    trial = with_cage(cages, added, square, lesson, edit rng)
     trial_score = wishes.score(trial, square)
     progress = F64(step) / F64(steps)
     temperature = first_temperature + (last_temperature - first_temperature) * progress

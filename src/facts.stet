@@ -1,5 +1,5 @@
 // Facts such as 6 × 7 = 42, and which of them a cage exercises.
-import ./arithmetic { Number, Operation }
+import ./arithmetic { MaxResult, Number, Operation, is_within }
 
 pub data Fact { left: Number, operation: Operation, right: Number }
   where operation.apply(left, right) is not none
@@ -23,6 +23,22 @@ pub fn Fact.numbers(self) -> List<Number> {
 }
 
 pub fn Fact.is_among(self, numbers: [Number]) -> Bool { numbers.has(@left) and numbers.has(@right) }
+
+// Whether this fact is a double that could share a cage with the number, and keep to the limit.
+fn Fact.takes_third(self, third: Number, max_result: MaxResult?) -> Bool {
+  third != @left and match @operation {
+    :add => is_within(@answer() + third, max_result)
+    :multiply => third != 0 and is_within(@answer() * third, max_result)
+    else => false
+  }
+}
+
+// Whether a cage of this fact can keep to the limit. A double's cage has one of these numbers too.
+pub fn Fact.keeps_to(self, max_result: MaxResult?, numbers: [Number]) -> Bool {
+  if max_result is none { return true }
+  if @left != @right { return is_within(@answer(), max_result) }
+  numbers.any(third => @takes_third(third, max_result))
+}
 
 // 6 × 7 and 7 × 6 are one fact, since a cage can't tell them apart. They have the same key.
 pub fn Fact.key(self) -> Fact {

@@ -1,7 +1,7 @@
 // What the teacher asks for, and why some of it may be out of reach.
-import ./arithmetic { Number, Operation, result_of }
+import ./arithmetic { MaxResult, Number, Operation, is_within, result_of }
 import ./facts { Fact }
-import ./puzzle { Numbers, max_side }
+import ./puzzle { Cage, Cell, Numbers, Square, max_side }
 
 // The numbers that a lesson's sheets may have.
 pub type Pool = List<Number>
@@ -17,6 +17,7 @@ pub data Lesson {
   numbers: Pool,
   operations: List<Operation>,
   size: ChoiceSize? = none,
+  max_result: MaxResult? = none,
 } where if size is some(count) { count <= numbers.size } else { 2 <= numbers.size <= max_side }
 
 pub fn Lesson.side(self) -> Size { @size else @numbers.size }
@@ -33,9 +34,18 @@ pub fn Lesson.is_choice(self, numbers: Numbers) -> Bool {
     and (@size is none or @facts.any(fact => fact.is_among(numbers) and @obstacle(fact) is none))
 }
 
-// Whether two numbers can be a cage. Only with division alone may they not.
+// Returns the cage that two or three cells make, or none if the operation doesn't suit their
+// numbers or the result is too large.
+pub fn Lesson.cage(self, square: Square, cells: [Cell], operation: Operation) -> Cage? {
+  cage = try square.cage(cells, operation)
+  if is_within(cage.result, @max_result) { cage } else { none }
+}
+
+// Whether two numbers can be a cage. Only with division alone, or a largest result, may they not.
 pub fn Lesson.can_pair(self, a: Number, b: Number) -> Bool {
-  a != b and @operations.any(operation => result_of(operation, [a, b]) is not none)
+  a != b and @operations.any(operation => {
+    result_of(operation, [a, b]) is some(amount) and is_within(amount, @max_result)
+  })
 }
 
 // Whether any cage can be made. Division alone makes none of 2, 3 and 7, for example.
@@ -47,6 +57,7 @@ pub type Obstacle =
   | missing_number
   | same_number_twice
   | only_zero
+  | result_above(MaxResult)
   | no_room
 
 Obstacle is Shown {
@@ -56,6 +67,7 @@ Obstacle is Shown {
       :missing_number => "needs a number that isn't in the square"
       :same_number_twice => "a cage of two can't hold the same number twice"
       :only_zero => "a zero in the cage would give the answer away"
+      :result_above(limit) => "needs a result above {limit}"
       :no_room => "no room was found"
     }
   }
@@ -73,7 +85,8 @@ pub fn Lesson.obstacle(self, fact: Fact) -> Obstacle? {
     }
   }
 
-  none
+  limit = try @max_result
+  if fact.keeps_to(limit, @numbers) { none } else { :result_above(limit) }
 }
 
 // Groups facts that were left out by the reason for it, in the order that the reasons come up.

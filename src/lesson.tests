@@ -1,4 +1,5 @@
 import ./arithmetic { Number }
+import ./samples { lesson_of }
 
 fn obstacle_to(left: Number, operation: Operation, right: Number) -> Obstacle? {
   lesson = Lesson { facts: [], numbers: [0, 6, 7], operations: [:multiply, :divide] }
@@ -11,4 +12,37 @@ test "says why a fact is out of reach" {
   expect obstacle_to(6, :multiply, 8) == :missing_number
   expect obstacle_to(6, :divide, 6) == :same_number_twice
   expect obstacle_to(0, :multiply, 0) == :only_zero
+}
+
+fn obstacle_under(max_result: MaxResult, fact: Str, numbers: Str) -> Obstacle? {
+  lesson = lesson_of(fact, numbers, "+,x,/", max_result: max_result)
+  lesson.obstacle(lesson.facts[0])
+}
+
+test "a fact's answer may be the largest result, but no more" {
+  (fact, answer) = each(("7x8", 56), ("7+8", 15), ("84/7", 12))
+  expect obstacle_under(answer, fact, "7,8,84") is none
+  expect obstacle_under(answer - 1, fact, "7,8,84") == :result_above(answer - 1)
+}
+
+test "a double needs room for its smallest cage of three" {
+  (fact, numbers, smallest) = each(
+    ("6x6", "1,6,7", 36),
+    ("6x6", "0,2,6", 72),
+    ("6x6", "6-9", 252),
+    ("1x1", "0-3", 2),
+    ("6+6", "0,6,7", 12),
+    ("6+6", "6-9", 19),
+    ("0+0", "0,5", 5),
+  )
+
+  expect obstacle_under(smallest, fact, numbers) is none
+  expect obstacle_under(smallest - 1, fact, numbers) == :result_above(smallest - 1)
+}
+
+test "any other reason comes before the largest result" {
+  expect obstacle_under(1, "9-6", "6,9") == :not_allowed(:subtract)
+  expect obstacle_under(1, "6x8", "6,9") == :missing_number
+  expect obstacle_under(1, "6/6", "6,9") == :same_number_twice
+  expect obstacle_under(1, "6x6", "0,6") == :only_zero
 }

@@ -49,13 +49,14 @@ pub fn Maker.new(lesson: Lesson, seed: Int, effort: Effort) -> Maker {
 
 fn Maker.attempt(edit self, numbers: Numbers, wishes: Wishes) -> Sheet {
   claim result.puzzle.numbers == numbers and result.allowed == @lesson.operations
+  claim result.max_result == @lesson.max_result
   claim not @taken.has(result.answer)
   claim identical(self, Maker { ..old self, rng: @rng })
 
-  square = squares.promising_square(numbers, @lesson.operations, wishes, @taken, edit @rng)
+  square = squares.promising_square(numbers, @lesson, wishes, @taken, edit @rng)
   steps = @effort.steps_per_cell * numbers.size * numbers.size
-  cages = caging.find_cages(square, numbers, @lesson.operations, wishes, steps, edit @rng)
-  sheet = Sheet.of(Puzzle { numbers, cages }, @lesson.operations) else {
+  cages = caging.find_cages(square, numbers, @lesson, wishes, steps, edit @rng)
+  sheet = Sheet.of(Puzzle { numbers, cages }, @lesson.operations, @lesson.max_result) else {
     panic("the search proposed a puzzle that breaks a rule")
   }
 
@@ -70,9 +71,10 @@ fn Maker.score(self, sheet: Sheet) -> (Bool, Int) {
 }
 
 // Whether the square isn't taken, and could have a cage. With division alone, the last few may have
-// no number beside one that divides it.
+// no number beside one that divides it, and with a largest result, none beside one that's small
+// enough.
 fn Maker.can_cage(self, square: Square) -> Bool {
-  not @taken.has(square) and squares.has_room_for_cage(square, @lesson.operations)
+  not @taken.has(square) and squares.has_room_for_cage(square, @lesson)
 }
 
 fn Maker.can_make_cage(self, numbers: Numbers) -> Bool {

@@ -140,6 +140,14 @@ test "the squares with no room for a cage are used too, but last" {
   }
 }
 
+test "so are those in which every cage would be above the largest result" {
+  set_time_limit(120s)
+  sheets = expect_every_square_first(lesson_of("4x5", "4,5,7,8", "x", max_result: 20), 1)
+  for at, sheet in sheets {
+    expect sheet.puzzle.cages.any(cage => cage.cells.size > 1) == (at < 544)
+  }
+}
+
 test "with a size, that's every square of every choice that can hold a fact" {
   (facts, numbers, choices) = each(
     ("6x7", "0-7", 6),
@@ -172,6 +180,19 @@ fn covering_sheets(lesson: Lesson, seed: Int) -> List<Sheet> {
   }
 
   sheets
+}
+
+fn largest_result(sheets: [Sheet]) -> Int? {
+  sheets
+    .flat_map(sheet => sheet.puzzle.cages.filter(cage => cage.cells.size > 1))
+    .map(cage => cage.result)
+    .max()
+}
+
+test "the facts that fit under a largest result are covered, and no cage is above it" {
+  (facts, numbers, limit) = each(("7x", "6-9", 56), ("6x", "2,3,6,7", 72), ("6+", "0,5,6,7", 12))
+  sheets = covering_sheets(lesson_of(facts, numbers, "+,x", max_result: limit), each(1, 2))
+  expect largest_result(sheets) == limit
 }
 
 test "with division alone, other numbers or more sheets keep the given cells to a third" {

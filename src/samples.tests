@@ -1,5 +1,5 @@
 // Small puzzles for the tests to share.
-import ./arithmetic { Number, Operation }
+import ./arithmetic { MaxResult, Number, Operation }
 import ./lesson { ChoiceSize, Lesson }
 import ./notation
 import ./puzzle { Cage, Cell, Puzzle, Square }
@@ -29,12 +29,19 @@ pub fn small_sheet() -> Sheet {
   Sheet.of(small_puzzle(), [:multiply, :subtract]) else panic("the sample is a good puzzle")
 }
 
-pub fn lesson_of(facts: Str, numbers: Str, operations: Str, size: ChoiceSize? = none) -> Lesson {
+pub fn lesson_of(
+  facts: Str,
+  numbers: Str,
+  operations: Str,
+  size: ChoiceSize? = none,
+  max_result: MaxResult? = none,
+) -> Lesson {
   Lesson {
     facts: notation.read_facts(facts, 12),
     numbers: notation.read_pool(numbers),
     operations: notation.read_operations(operations),
     size,
+    max_result,
   }
 }
 

@@ -23,3 +23,16 @@ test "refuses a cell that's in no cage or in two, and a cage that's in pieces" {
   expect not is_accepted([corner, diagonal, cage(none, 6, [(1, 1)])])
   expect not is_accepted([top, bottom])
 }
+
+test "refuses a result above the limit, unless its cage has one cell" {
+  expect Sheet.of(small_puzzle(), Operation.all, 72) is not none
+  expect Sheet.of(small_puzzle(), Operation.all, 71) is none
+
+  cages: List<Cage> = [
+    cage(none, 84, [(0, 0)]),
+    cage(none, 7, [(0, 1)]),
+    cage(:divide, 12, [(1, 0), (1, 1)]),
+  ]
+  expect Sheet.of(Puzzle { numbers: [7, 84], cages }, [:divide], 12) is not none
+  expect Sheet.of(Puzzle { numbers: [7, 84], cages }, [:divide], 11) is none
+}

@@ -1,7 +1,8 @@
 // Builds the square that a puzzle hides, with the numbers of the wished-for facts side by side.
 import random { Rng }
-import ./arithmetic { Number, Operation }
+import ./arithmetic { Number }
 import ./facts { Fact }
+import ./lesson { Lesson }
 import ./puzzle { Cell, Numbers, Square, all_cells, is_latin }
 import ./wishes { Wishes, cost, given_number_cost }
 
@@ -118,18 +119,18 @@ pub fn cage_shapes(side: Size) -> List<List<Cell>> {
   shapes
 }
 
-pub fn has_room_for_cage(square: Square, operations: [Operation]) -> Bool {
+pub fn has_room_for_cage(square: Square, lesson: Lesson) -> Bool {
   cage_shapes(square.rows.size).any(shape => {
-    operations.any(operation => square.cage(shape, operation) is not none)
+    lesson.operations.any(operation => lesson.cage(square, shape, operation) is not none)
   })
 }
 
 // Counts the cells that are left over when cages of two are made in reading order.
-fn unpaired_cells(square: Square, shapes: [List<Cell>], operations: [Operation]) -> Int {
+fn unpaired_cells(square: Square, shapes: [List<Cell>], lesson: Lesson) -> Int {
   var paired = Set<Cell>()
   for shape in shapes {
     if shape.size != 2 or shape.any(cell => paired.has(cell)) { continue }
-    if operations.any(operation => square.cage(shape, operation) is not none) {
+    if lesson.operations.any(operation => lesson.cage(square, shape, operation) is not none) {
       paired.extend(shape)
     }
   }
@@ -138,13 +139,13 @@ fn unpaired_cells(square: Square, shapes: [List<Cell>], operations: [Operation])
 }
 
 // Estimates what the square's cages could score, without minding that they may overlap.
-fn promise(square: Square, shapes: [List<Cell>], operations: [Operation], wishes: Wishes) -> Int {
+fn promise(square: Square, shapes: [List<Cell>], lesson: Lesson, wishes: Wishes) -> Int {
   var costs = Map<Fact, List<Int>>()
   for shape in shapes {
     // Three cells exercise a fact only if the two ends make a double.
     if shape is [first, _, last] and square.at(first) != square.at(last) { continue }
-    for operation in operations {
-      cage = square.cage(shape, operation) else continue
+    for operation in lesson.operations {
+      cage = lesson.cage(square, shape, operation) else continue
       fact = wishes.granted_by(cage, square) else continue
       costs.get_or_insert(fact, []).push(cost(cage))
     }
@@ -152,7 +153,7 @@ fn promise(square: Square, shapes: [List<Cell>], operations: [Operation], wishes
 
   var total = 0
   if wishes.shuns_givens {
-    total -= given_number_cost * unpaired_cells(square, shapes, operations)
+    total -= given_number_cost * unpaired_cells(square, shapes, lesson)
   }
 
   for fact, found in costs {
@@ -166,7 +167,7 @@ fn promise(square: Square, shapes: [List<Cell>], operations: [Operation], wishes
 // Returns a square that suits the wishes, from among those that aren't taken.
 pub fn promising_square(
   numbers: Numbers,
-  operations: [Operation],
+  lesson: Lesson,
   wishes: Wishes,
   taken: Set<Square>,
   edit rng: Rng,
@@ -176,12 +177,12 @@ pub fn promising_square(
     panic("every square is taken")
   }
 
-  var best_promise = promise(best, shapes, operations, wishes)
+  var best_promise = promise(best, shapes, lesson, wishes)
   for _ in 0..rearrangements {
     trial = rearranged(best, edit rng)
     if taken.has(trial) { continue }
 
-    trial_promise = promise(trial, shapes, operations, wishes)
+    trial_promise = promise(trial, shapes, lesson, wishes)
     if trial_promise >= best_promise { (best, best_promise) = (trial, trial_promise) }
   }
 

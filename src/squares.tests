@@ -16,7 +16,7 @@ test "a square of three has 12 pairs, 6 lines and 16 corners" {
 test "the numbers of a wished-for fact end up side by side" {
   lesson = lesson_of("7x8", "3-8", "x")
   var rng = random.new(each(1, 2, 3))
-  square = promising_square(lesson.numbers, lesson.operations, Wishes.of(lesson), Set(), edit rng)
+  square = promising_square(lesson.numbers, lesson, Wishes.of(lesson), Set(), edit rng)
 
   // By chance, there would be four such pairs.
   expect cage_shapes(6).count(shape => square.numbers_in(shape).sorted() == [7, 8]) >= 7
