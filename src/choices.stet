@@ -89,11 +89,32 @@ spec fn is_spent(fact: Fact, lesson: Lesson, size: Size, is_wanted: fn(Square) -
     every square: Square {
       if numbers.size == size
           and extends(numbers, [fact.left, fact.right], lesson.numbers)
+          and fact.keeps_to(lesson.max_result, numbers)
           and is_latin(square, numbers) {
         not is_wanted(square)
       }
     }
   }
+}
+
+// Returns a choice that has a wanted square, and holds the fact.
+fn choice_for(
+  fact: Fact,
+  lesson: Lesson,
+  size: Size,
+  spares: [Number],
+  is_wanted: fn(Square) -> Bool,
+) -> Numbers? {
+  own = fact.numbers()
+  if fact.keeps_to(lesson.max_result, own) { return completed(own, spares, size, is_wanted) }
+
+  // It's a double, and only some third numbers keep its cage to the limit.
+  for third in spares {
+    if not fact.keeps_to(lesson.max_result, [third]) { continue }
+    if completed([fact.left, third], spares, size, is_wanted) is some(numbers) { return numbers }
+  }
+
+  none
 }
 
 // Returns a choice that has a wanted square, and holds the earliest of these facts that it can.
@@ -112,7 +133,7 @@ fn first_choice(
     invariant every done in facts[..at] { is_spent(done, lesson, size, is_wanted) }
 
     if lesson.obstacle(fact) is not none { continue }
-    if completed(fact.numbers(), spares, size, is_wanted) is some(numbers) { return numbers }
+    if choice_for(fact, lesson, size, spares, is_wanted) is some(numbers) { return numbers }
   }
 
   none
@@ -147,7 +168,7 @@ pub fn candidates(
   spares = in_order_of_preference(lesson.numbers)
   nonzero = spares.filter(spare => spare != 0)
   var found = List<Candidate>()
-  for group in covering.groups(wishes.due(), size) {
+  for group in covering.groups(wishes.due(), size, lesson.max_result, spares) {
     var starts: List<List<Number>> = [group, with_partners(group, nonzero, size, lesson)]
 
     // Every number divides 0, but it's a partner only when the others won't do.

@@ -1,15 +1,15 @@
 // Finds a few numbers that hold many of the facts. It's greedy, so it may miss the best.
-import ./arithmetic { Number }
+import ./arithmetic { MaxResult, Number }
 import ./facts { Fact }
 
 // How many facts to try as a group's first. The time for a sheet grows with it.
 const starts = 32
 
 // Estimates how many of the facts could be on one sheet, where each number has only `side` cells.
-fn room_for(facts: [Fact], numbers: [Number], side: Size) -> Int {
+fn room_for(facts: [Fact], numbers: [Number], side: Size, max_result: MaxResult? = none) -> Int {
   var used = Map<Number, Int>(), count = 0
   for fact in facts {
-    if not fact.is_among(numbers) { continue }
+    if not fact.is_held_by(numbers, max_result) { continue }
 
     var trial = used
     trial.increment(fact.left)
@@ -20,11 +20,33 @@ fn room_for(facts: [Fact], numbers: [Number], side: Size) -> Int {
   count
 }
 
+// Returns what the group needs to hold the fact. If none of its numbers would keep a double's cage
+// to the limit, that includes the first spare that would.
+fn needed_for(
+  fact: Fact,
+  group: [Number],
+  max_result: MaxResult?,
+  spares: [Number],
+) -> List<Number> {
+  own = fact.numbers().filter(number => not group.has(number))
+  if fact.keeps_to(max_result, group) { return own }
+
+  third =
+    spares.first_where(spare => fact.keeps_to(max_result, [spare])) else panic("{fact} can't fit")
+  own + [third]
+}
+
 // Adds the number that completes the most facts, or else both numbers of a fact, if there's room.
 // Of equals, it takes the one that comes first in the facts.
-fn grown(group: [Number], facts: [Fact], side: Size) -> List<Number>? {
+fn grown(
+  group: [Number],
+  facts: [Fact],
+  side: Size,
+  max_result: MaxResult?,
+  spares: [Number],
+) -> List<Number>? {
   lacking = facts
-    .map(fact => fact.numbers().filter(number => not group.has(number)))
+    .map(fact => needed_for(fact, group, max_result, spares))
     .filter(numbers => 1 <= numbers.size <= side - group.size)
 
   var counts = Map<List<Number>, Int>()
@@ -40,14 +62,22 @@ fn busiest_first(facts: [Fact]) -> List<Fact> {
 }
 
 // Returns the best group of up to `side` numbers, and then the smaller ones that it grew from. Each
-// number is there for one of the facts.
-pub fn groups(facts: [Fact], side: Size) -> List<List<Number>> {
+// number is there for one of the facts, and each group can hold at least one.
+pub fn groups(
+  facts: [Fact],
+  side: Size,
+  max_result: MaxResult? = none,
+  spares: [Number] = [],
+) -> List<List<Number>> {
   ranked = busiest_first(facts)
   series = ranked.first_items(starts).map(first => {
-    var stages: List<List<Number>> = [first.numbers()]
-    while grown(stages[0], ranked, side) is some(larger) { stages.insert(0, larger) }
+    var stages: List<List<Number>> = [needed_for(first, [], max_result, spares)]
+    while grown(stages[0], ranked, side, max_result, spares) is some(larger) {
+      stages.insert(0, larger)
+    }
+
     stages
   })
 
-  series.min_by(stages => -room_for(ranked, stages[0], side)) else []
+  series.min_by(stages => -room_for(ranked, stages[0], side, max_result)) else []
 }

@@ -23,3 +23,10 @@ test "a number has only so many cells, however many facts it's in" {
 test "the smaller groups follow, down to one fact" {
   expect groups(read_facts("7/", 12)[1..], 4) == [[14, 7, 21, 28], [14, 7, 21], [14, 7]]
 }
+
+test "under a largest result, a double brings a third number, unless the group has one" {
+  spares: List<Number> = [1, 2, 3, 6, 7, 8, 0]
+  expect groups(read_facts("6x6,7x7,8x8", 12), 3, 100, spares) == [[6, 1, 7], [6, 1]]
+  expect groups(read_facts("6+6", 12), 3, 12, spares) == [[6, 0]]
+  expect groups(read_facts("6x6,6x2,2x3", 12), 3, 72, spares)[0].sorted() == [2, 3, 6]
+}

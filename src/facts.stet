@@ -40,6 +40,11 @@ pub fn Fact.keeps_to(self, max_result: MaxResult?, numbers: [Number]) -> Bool {
   numbers.any(third => @takes_third(third, max_result))
 }
 
+// Whether these numbers have all that a cage of this fact needs, if it's to keep to the limit.
+pub fn Fact.is_held_by(self, numbers: [Number], max_result: MaxResult?) -> Bool {
+  @is_among(numbers) and @keeps_to(max_result, numbers)
+}
+
 // 6 × 7 and 7 × 6 are one fact, since a cage can't tell them apart. They have the same key.
 pub fn Fact.key(self) -> Fact {
   if @operation.combines_many and @left > @right {

@@ -31,7 +31,8 @@ pub fn Lesson.offers(self, numbers: Numbers) -> Bool {
 // Whether these numbers may be chosen for a sheet. If there's a size, they have to hold a fact.
 pub fn Lesson.is_choice(self, numbers: Numbers) -> Bool {
   @offers(numbers)
-    and (@size is none or @facts.any(fact => fact.is_among(numbers) and @obstacle(fact) is none))
+    and (@size is none
+      or @facts.any(fact => fact.is_held_by(numbers, @max_result) and @obstacle(fact) is none))
 }
 
 // Returns the cage that two or three cells make, or none if the operation doesn't suit their

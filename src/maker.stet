@@ -99,7 +99,7 @@ fn Maker.best_sheet(edit self, candidate: Candidate) -> Sheet {
   claim identical(self, Maker { ..old self, rng: @rng })
 
   numbers = candidate.numbers
-  wishes = @wishes.among(candidate.focus)
+  wishes = @wishes.among(candidate.focus, @lesson.max_result)
   var best = @attempt(numbers, wishes)
   for _ in 1..@effort.squares {
     trial = @attempt(numbers, wishes)

@@ -159,6 +159,17 @@ test "with a size, that's every square of every choice that can hold a fact" {
   _ = expect_every_square_first(lesson_of(facts, numbers, "x,-", 3), 1, choices)
 }
 
+test "a choice counts for a double only if it has a third number that's small enough" {
+  (facts, numbers, limit, choices) = each(
+    ("6x6", "0-6", 72, 9),
+    ("6+6", "0-6", 12, 5),
+    ("6x6,7x7", "2,6-9", 100, 5),
+    ("6x6,3x4", "1,3-6", 36, 6),
+  )
+
+  _ = expect_every_square_first(lesson_of(facts, numbers, "x,+", 3, limit), 1, choices)
+}
+
 test "the squares with no room for a cage wait for those of the other choices" {
   set_time_limit(300s)
   sheets = expect_every_square_first(lesson_of("8/4", "4,5,7,8,9", "/", 4), 1, 3)
@@ -193,6 +204,12 @@ test "the facts that fit under a largest result are covered, and no cage is abov
   (facts, numbers, limit) = each(("7x", "6-9", 56), ("6x", "2,3,6,7", 72), ("6+", "0,5,6,7", 12))
   sheets = covering_sheets(lesson_of(facts, numbers, "+,x", max_result: limit), each(1, 2))
   expect largest_result(sheets) == limit
+}
+
+test "so are doubles, when the numbers that they share a sheet with are too large for them" {
+  (facts, limit) = each(("7x", 84), ("6x6,7x7,8x8,9x9,6x7", 81), ("6+6,5+7,4+8", 12))
+  sheets = covering_sheets(lesson_of(facts, "0-12", "+,x", each(3, 4), limit), 1)
+  expect largest_result(sheets) is some(largest) and largest <= limit
 }
 
 test "with division alone, other numbers or more sheets keep the given cells to a third" {

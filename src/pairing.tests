@@ -19,3 +19,8 @@ test "the first spares stay if no others would make more cages" {
   expect filled([4, 8], "3,4,5,7,8,11", 4) == [3, 4, 5, 8]
   expect filled([4, 8], "3,4,8", 4) == [3, 4, 8]
 }
+
+test "numbers aren't partners if their cage would be above the largest result" {
+  lesson = lesson_of("84/7", "2,3,7,42,84", "x,/", 3, 12)
+  expect with_partners([7, 84], lesson.numbers, 3, lesson).sorted() == [7, 42, 84]
+}

@@ -1,6 +1,6 @@
 // Scores cages by how well they serve a lesson. The searches only propose puzzles, so a change here
 // can make a sheet dull, but never wrong.
-import ./arithmetic { Number }
+import ./arithmetic { MaxResult, Number }
 import ./facts { Fact }
 import ./lesson { Lesson }
 import ./puzzle { Cage, Square }
@@ -45,8 +45,11 @@ pub fn Wishes.note_granted(edit self, fact: Fact) {
 }
 
 // Returns the wishes that a square of these numbers could grant.
-pub fn Wishes.among(self, numbers: [Number]) -> Wishes {
-  Wishes { ..self, sheets_with: @sheets_with.filter((fact, _) => fact.is_among(numbers)) }
+pub fn Wishes.among(self, numbers: [Number], max_result: MaxResult?) -> Wishes {
+  Wishes {
+    ..self,
+    sheets_with: @sheets_with.filter((fact, _) => fact.is_held_by(numbers, max_result)),
+  }
 }
 
 // Returns the facts that have been on fewest sheets.
