@@ -6,7 +6,7 @@ import file_changes { SaveBatch, SaveOptions }
 import io
 import system
 import ./answer_key
-import ./arithmetic { Number, Operation, max_number }
+import ./arithmetic { MaxResult, Number, Operation, max_number }
 import ./drawing { Heading }
 import ./facts { Fact }
 import ./handout
@@ -49,6 +49,7 @@ data Options {
   size: ChoiceSize?,  // choose this many numbers for each sheet, to cover the facts
   out: cli.File,  // the folder to save the pages in
   operations: cli.AnyText?,  // what cages may use, such as x,+ (default: what the facts use)
+  max_result: Text?,  // the largest result that a cage of two or three cells may have
   up_to: TableEnd = 12,  // where a whole table ends
   sheets: Sheets = :exactly(1),  // how many puzzles to make, or all to cover the facts
   seed: Int?,  // make the same puzzles again, from the seed at the foot of a page
@@ -60,6 +61,7 @@ Options is cli.Cli {
   numbers as "--numbers LIST",
   out as "--out FOLDER",
   operations as "--operations LIST",
+  max_result as "--max-result N",
   sheets as "--sheets N"
 }
 
@@ -161,7 +163,13 @@ fn read_lesson(options: Options) -> Lesson {
     Set.of(facts.map(fact => fact.operation)).into_list()
   }
 
-  Lesson { facts, numbers, operations, size: options.size }
+  max_result: MaxResult? = if options.max_result is some(text) {
+    notation.read_max_result(text)
+  } else {
+    none
+  }
+
+  Lesson { facts, numbers, operations, size: options.size, max_result }
 }
 
 // Writes a page in full, but leaves the old one in its place until the batch ends.

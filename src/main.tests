@@ -84,6 +84,13 @@ test "that holds when the numbers are chosen from a pool" (seed: u16) with scena
   with_tool(() => expect_fair_run(random_request(seed, has_size: true), 1 + seed % 3, seed))
 }
 
+test "that holds under a largest result, and no cage is above it" (seed: u16, has_size: Bool)
+    with scenarios {
+  set_time_limit(120s)
+  request = random_request(seed, has_size).with_random_limit(seed)
+  with_tool(() => expect_fair_run(request, 1 + seed % 3, seed))
+}
+
 test "that holds for each operation by itself" with scenarios {
   operation = each(Operation.all)
   fact = Problem { left: 6, operation, right: 3 }
@@ -126,6 +133,12 @@ test "all the sheets are just enough to cover the facts" (seed: u16, has_size: B
   with_tool(() => {
     _ = expect_all_sheets(random_request(seed, has_size).with_fitting_fact(), seed)
   })
+}
+
+test "so they are under a largest result" (seed: u16, has_size: Bool) with scenarios {
+  set_time_limit(120s)
+  request = random_request(seed, has_size).with_random_limit(seed).with_fitting_fact()
+  with_tool(() => { _ = expect_all_sheets(request, seed) })
 }
 
 test "covering the facts may take more sheets than there are answers" with scenarios {
@@ -423,6 +436,116 @@ test "a mistake about the size names it, and nothing is saved" with scenarios {
   })
 }
 
+test "a fact that needs a result above the largest is listed, unless another reason applies"
+    with scenarios {
+  (options, lines) = each(
+    (
+      "--facts 6x7,7x8,8x9 --numbers 6-9 --operations x,+ --max-result 56",
+      """
+        Saved sheet-1.svg and key-1.svg, with 2 of your 3 facts.
+        Couldn't be worked in:
+          8 × 9 (needs a result above 56)
+        """,
+    ),
+    (
+      "--facts 6x7,8x9,4x12 --size 3 --sheets all --operations x,+ --max-result 50",
+      """
+        Saved sheet-1.svg and key-1.svg, with 1 of your 3 facts.
+        Saved sheet-2.svg and key-2.svg, with 1 of your 3 facts.
+        Saved summary.svg. Together the sheets have 2 of your 3 facts.
+        Couldn't be worked in:
+          8 × 9 (needs a result above 50)
+        """,
+    ),
+    (
+      "--facts 84/7,91/7 --numbers 7,84 --max-result 12",
+      """
+        Saved sheet-1.svg and key-1.svg, with 1 of your 2 facts.
+        Sheet 1 gives away 2 of its 4 cells. Try allowing + or x.
+        Couldn't be worked in:
+          91 ÷ 7 (needs a number that isn't in the square)
+        """,
+    ),
+    (
+      "--facts 8x9,9-6,6x13,8+9,7x8 --numbers 6-9 --operations x,- --max-result 16",
+      """
+        Saved sheet-1.svg and key-1.svg, with 1 of your 5 facts.
+        Couldn't be worked in:
+          8 × 9, 7 × 8 (needs a result above 16)
+          6 × 13 (needs a number that isn't in the square)
+          8 + 9 (addition isn't allowed)
+        """,
+    ),
+    (
+      "--facts 8+12,9+12 --numbers 1,2,8,9,12 --sheets all --max-result 20",
+      """
+        Saved sheet-1.svg and key-1.svg, with 1 of your 2 facts.
+        Saved summary.svg. Together the sheets have 1 of your 2 facts.
+        Couldn't be worked in:
+          9 + 12 (needs a result above 20)
+        """,
+    ),
+    (
+      "--facts 6x6,6x7 --numbers 6-9 --sheets all --max-result 144",
+      """
+        Saved sheet-1.svg and key-1.svg, with 1 of your 2 facts.
+        Saved summary.svg. Together the sheets have 1 of your 2 facts.
+        Couldn't be worked in:
+          6 × 6 (needs a result above 144)
+        """,
+    ),
+  )
+
+  with_tool(() => {
+    expect run_command("{options} --seed 1 --out out")
+      == CommandResult { stdout: "{lines}\nTo make the same puzzles again, use --seed 1.\n" }
+  })
+}
+
+test "the largest result doesn't limit the square's numbers" with scenarios {
+  with_tool(() => {
+    _ = run_command("--facts 84/7 --numbers 7,84 --max-result 12 --seed 1 --out out")
+    expect texts(grid_of(page("sheet-1"))).sorted() == ["12÷", "7", "84"]
+  })
+}
+
+test "multiplying and dividing by 7 are covered within 144, and no sheet gives much away"
+    with scenarios {
+  set_time_limit(120s)
+  options = "--facts 7x,7/ --size 5 --sheets all --max-result 144 --seed {each(1, 2, 3)} --out out"
+  with_tool(() => {
+    printed = run_command(options).stdout
+    expect printed.contains("have 23 of your 24 facts.\nCouldn't be worked in:\n  7 ÷ 7 (a cage")
+    for number in 1..=printed.count("Saved sheet-") {
+      cages = cages_on(page("sheet-{number}"))
+      expect cages.all(cage => cage.cells.size == 1 or cage.result <= 144)
+      expect 3 * cages.count(cage => cage.cells.size == 1) <= 25
+    }
+  })
+}
+
+test "a mistake about the largest result names it, and nothing is saved" with scenarios {
+  value = each("0", "-3", "1.5", "1e3", "many", "''", "", "50 --max-result 60")
+  with_tool(() => {
+    before = disk_contents()
+    refused = run_command("--facts 6x7 --numbers 6-9 --max-result {value} --seed 1 --out out")
+    expect refused.exit_code == 2
+      and refused.stdout == ""
+      and refused.stderr.contains("--max-result")
+    expect disk_contents() == before
+  })
+}
+
+test "a largest result that no cage could reach changes nothing, however long it is"
+    with scenarios {
+  options = "--facts 6x6,6x7,7-2 --numbers 2,6,7,9999 --seed 1 --out out"
+  with_tool(() => {
+    (run, key) = (run_command(options), page("key-1"))
+    expect run_command("{options} --max-result {"9".repeat(each(12, 30))}") == run
+    expect page("key-1") == key
+  })
+}
+
 test "a list of operations may begin with any of them" with scenarios {
   sign = each("+", "-", "x", "/")
   with_tool(() => {
@@ -481,6 +604,10 @@ test "a lesson in which no fact can fit is refused, and the disk is left alone" 
       "  {List.filled_by(12, at => "{10 + at} − 9").join(", ")} (needs a number that isn't in the square)",
     ),
     ("--facts 6x6 --numbers 0,6", "  6 × 6 (a zero in the cage would give the answer away)"),
+    (
+      "--facts 6x7,84/2,50-8 --size 4 --max-result 41",
+      "  6 × 7, 84 ÷ 2, 50 − 8 (needs a result above 41)",
+    ),
 
     // These numbers allow no cage at all.
     (

@@ -1,5 +1,5 @@
 // Reads the lists of facts, numbers and operations that a teacher types.
-import ./arithmetic { Number, Operation, max_number }
+import ./arithmetic { MaxResult, Number, Operation, max_number }
 import ./facts { Fact }
 import ./lesson { Pool }
 import ./puzzle { Numbers, max_side }
@@ -47,6 +47,13 @@ pub fn read_numbers(list: Str) -> Numbers {
   numbers = read_pool(list)
   Numbers.of(numbers)
     else fail Mistake { message: "a square needs from 2 to {max_side} numbers, not {numbers.size}" }
+}
+
+// A number that's too long for an Int is read as 2^56. No cage comes near either, so that never
+// shows.
+pub fn read_max_result(text: Str) -> MaxResult {
+  if text.trim().parse_size_clamped() is some(limit) and limit >= 1 { return limit }
+  fail Mistake { message: "--max-result must be a whole number, 1 or more, not '{text}'" }
 }
 
 // Reads signs or names, as in "x,+" or "multiply,add".

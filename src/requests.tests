@@ -22,6 +22,7 @@ pub data Request {
   numbers: List<Number>,
   operations: List<Operation>,
   size: Size? = none,
+  max_result: Int? = none,
 }
 
 fn Request.side(self) -> Size { @size else @numbers.size }
@@ -31,7 +32,8 @@ pub fn Request.options(self) -> Text {
   operations = @operations.map(operation => sign_of(operation)).join(",")
   facts = @facts.map(fact => "{fact}").join(",")
   size = if @size is some(count) { " --size {count}" } else { "" }
-  "--facts '{facts}' --numbers {numbers} --operations {operations}{size}"
+  limit = if @max_result is some(most) { " --max-result {most}" } else { "" }
+  "--facts '{facts}' --numbers {numbers} --operations {operations}{size}{limit}"
 }
 
 // A request with two to four small numbers, or with a size and up to seven to choose from, and
@@ -58,6 +60,18 @@ pub fn random_request(seed: Int, has_size: Bool = false) -> Request {
   }
 
   Request { facts, numbers: copy pool[..count], operations, size }
+}
+
+fn Problem.answer(self) -> Int {
+  model.answer_to(@left, @operation, @right) else panic("{self} has no answer")
+}
+
+// Returns the request with a largest result that's at or near the answer to one of its facts.
+pub fn Request.with_random_limit(self, seed: Int) -> Request {
+  var rng = random.new(seed)
+  answer = @facts[rng.below(@facts.size)].answer()
+  limit = [answer - 1, answer, answer + 1, answer + 2, 2 * answer][rng.below(5)]
+  Request { ..self, max_result: max(limit, 1) }
 }
 
 // Expects the whole grid to be on the page, below its text and above any lists, with its walls
@@ -100,6 +114,7 @@ pub fn expect_fair_pages(request: Request, sheet: Str, key: Str) {
   for cage in puzzle.cages {
     expect (cage.operation is none) == (cage.cells.size == 1) and cage.cells.size <= 3
     if cage.operation is some(operation) { expect request.operations.has(operation) }
+    if request.max_result is some(limit) { expect cage.cells.size == 1 or cage.result <= limit }
   }
 
   // The pupil's grid has nothing in it but the labels, and isn't just the answer written out.
@@ -143,6 +158,14 @@ fn Request.distinct_facts(self) -> List<Problem> {
   @facts.group_by(fact => fact.usual_form()).map((_, same) => same[0])
 }
 
+// Returns the result of each cage that could exercise the fact.
+fn Request.results_for(self, fact: Problem) -> List<Int> {
+  if fact.left != fact.right { return [fact.answer()] }
+  @numbers
+    .filter(third => third != fact.left and (third != 0 or fact.operation == :add))
+    .filter_map(third => model.answer_to(fact.answer(), fact.operation, third))
+}
+
 fn Request.reason_to_omit(self, fact: Problem) -> Text {
   if not @operations.has(fact.operation) {
     noun = ["addition", "subtraction", "multiplication", "division"][Int(fact.operation)]
@@ -157,6 +180,8 @@ fn Request.reason_to_omit(self, fact: Problem) -> Text {
     "needs a number that isn't in the square"
   } else if is_double and fact.operation == :multiply and not can_avoid_zero {
     "a zero in the cage would give the answer away"
+  } else if @max_result is some(limit) and @results_for(fact).all(amount => amount > limit) {
+    "needs a result above {limit}"
   } else {
     "no room was found"
   }
@@ -173,11 +198,16 @@ pub fn Request.choice_count(self) -> Int {
   subsets.count(numbers => numbers.size == @side() and Request { ..self, numbers }.can_fit())
 }
 
-// Returns the request with a fact about its first two numbers added.
+// Returns the request with a fact about its first two numbers added, and a limit that allows it.
 pub fn Request.with_fitting_fact(self) -> Request {
   operation = @operations.first_where(known => known != :divide) else panic("only division")
   (left, right) = (max(@numbers[0], @numbers[1]), min(@numbers[0], @numbers[1]))
-  Request { ..self, facts: @facts + [Problem { left, operation, right }] }
+  fact = Problem { left, operation, right }
+  Request {
+    ..self,
+    facts: @facts + [fact],
+    max_result: @max_result.map(limit => max(limit, fact.answer())),
+  }
 }
 
 // Returns the requested facts that aren't among these, each with its reason, sorted.
@@ -197,9 +227,7 @@ fn tally_lines(facts: [Problem], found: [Problem]) -> List<Text> {
     .filter(fact => found.has(fact.usual_form()))
     .map(fact => {
       count = found.count(problem => problem == fact.usual_form())
-      answer =
-        model.answer_to(fact.left, fact.operation, fact.right) else panic("{fact} has no answer")
-      "{fact} = {answer} {"|".repeat(count)} ({count})"
+      "{fact} = {fact.answer()} {"|".repeat(count)} ({count})"
     })
     .sorted()
 }
@@ -234,10 +262,8 @@ pub fn expect_true_summary(request: Request, keys: [Text], summary: Str) {
 
   for fact in request.distinct_facts() {
     sheets = places.get("{fact}") else continue
-    answer =
-      model.answer_to(fact.left, fact.operation, fact.right) else panic("{fact} has no answer")
     entries.push(
-      "{fact} = {answer}: sheet{if sheets.size > 1 { "s" } else { "" }} {sheets.join(", ")}"
+      "{fact} = {fact.answer()}: sheet{if sheets.size > 1 { "s" } else { "" }} {sheets.join(", ")}"
     )
   }
 
