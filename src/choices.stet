@@ -105,11 +105,28 @@ fn choice_for(
   spares: [Number],
   is_wanted: fn(Square) -> Bool,
 ) -> Numbers? {
+  claim if result is none and every number in lesson.numbers { spares.has(number) } {
+    is_spent(fact, lesson, size, is_wanted)
+  }
+
   own = fact.numbers()
   if fact.keeps_to(lesson.max_result, own) { return completed(own, spares, size, is_wanted) }
 
   // It's a double, and only some third numbers keep its cage to the limit.
-  for third in spares {
+  for at, third in spares {
+    invariant every numbers: Numbers {
+      every square: Square {
+        every done in spares[..at] {
+          if numbers.size == size
+              and extends(numbers, [fact.left, done], spares)
+              and fact.keeps_to(lesson.max_result, [done])
+              and is_latin(square, numbers) {
+            not is_wanted(square)
+          }
+        }
+      }
+    }
+
     if not fact.keeps_to(lesson.max_result, [third]) { continue }
     if completed([fact.left, third], spares, size, is_wanted) is some(numbers) { return numbers }
   }

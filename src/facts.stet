@@ -1,5 +1,5 @@
 // Facts such as 6 × 7 = 42, and which of them a cage exercises.
-import ./arithmetic { MaxResult, Number, Operation, is_within }
+import ./arithmetic { MaxResult, Number, Operation, is_within, makes }
 
 pub data Fact { left: Number, operation: Operation, right: Number }
   where operation.apply(left, right) is not none
@@ -61,6 +61,26 @@ pub spec fn exercises(operation: Operation?, numbers: [Number], fact: Fact) -> B
 
   is_double = fact.left == fact.right and numbers.size == 3 and numbers.count_of(fact.left) == 2
   is_double and (operation == :add or (operation == :multiply and not numbers.has(0)))
+}
+
+// A fact is never said to be above a limit, if a cage that's within the limit could exercise it.
+pub proof fn cage_bounds_fact(
+  operation: Operation?,
+  numbers: [Number],
+  amount: Int,
+  fact: Fact,
+  limit: MaxResult,
+  pool: [Number],
+) {
+  require exercises(operation, numbers, fact), makes(operation, numbers, amount), amount <= limit
+  require if numbers.size == 2 { numbers[0] != numbers[1] }
+  require every number in numbers { pool.has(number) }
+  claim fact.keeps_to(limit, pool)
+
+  if numbers is [a, b, c] {
+    third = if a != fact.left { a } else if b != fact.left { b } else { c }
+    prove fact.takes_third(third, limit)
+  }
 }
 
 // Returns the key of the fact that a cage exercises. A double can't fill a cage of two, so it

@@ -146,6 +146,14 @@ fn read_lesson(options: Options) -> Lesson {
   }
 
   claim if succeeds {
+    if options.max_result is some(text) {
+      result.max_result == notation.read_max_result(text)
+    } else {
+      result.max_result is none
+    }
+  }
+
+  claim if succeeds {
     if options.operations is some(list) {
       result.operations == notation.read_operations(list.text())
     } else {
@@ -312,6 +320,15 @@ fn run(options: Options) {
 
   claim before save_pages(_, _, lesson, _) { refuse_if_nothing_fits(lesson) returned _ }
 
+  // With --max-result, no cage of two or three cells has a result above it.
+  claim before save_pages(_, sheet, _, _) {
+    every cage in sheet.puzzle.cages {
+      if options.max_result is some(text) and cage.cells.size > 1 {
+        cage.result <= notation.read_max_result(text)
+      }
+    }
+  }
+
   // With --size, a sheet has that many numbers, all from the pool, and they can hold a fact.
   claim before save_pages(_, sheet, lesson, _) {
     if options.size is some(size) {
@@ -321,6 +338,7 @@ fn run(options: Options) {
           lesson.obstacle(fact) is none
             and sheet.puzzle.numbers.has(fact.left)
             and sheet.puzzle.numbers.has(fact.right)
+            and fact.keeps_to(lesson.max_result, sheet.puzzle.numbers)
         }
     }
   }

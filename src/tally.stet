@@ -1,5 +1,5 @@
 // Counts the facts that a sheet exercises.
-import ./facts { Fact, exercises, fact_in }
+import ./facts { Fact, cage_bounds_fact, exercises, fact_in }
 import ./lesson { Lesson }
 import ./puzzle { Cage, Square }
 import ./sheet { Sheet, suits }
@@ -164,5 +164,8 @@ pub proof fn obstacles_are_real(lesson: Lesson, sheet: Sheet, fact: Fact) {
     numbers = cage.cells.map(cell => sheet.answer.rows[cell.row][cell.column])
     prove every number in numbers { lesson.numbers.has(number) }
     prove if numbers.size == 2 { numbers[0] != numbers[1] }
+    if lesson.max_result is some(limit) and exercises(cage.operation, numbers, fact) {
+      cage_bounds_fact(cage.operation, numbers, cage.result, fact, limit, lesson.numbers)
+    }
   }
 }
