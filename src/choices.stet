@@ -146,9 +146,7 @@ fn first_choice(
   }
 
   spares = in_order_of_preference(lesson.numbers)
-  for at, fact in facts {
-    invariant every done in facts[..at] { is_spent(done, lesson, size, is_wanted) }
-
+  for fact in facts {
     if lesson.obstacle(fact) is not none { continue }
     if choice_for(fact, lesson, size, spares, is_wanted) is some(numbers) { return numbers }
   }

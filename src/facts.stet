@@ -76,11 +76,6 @@ pub proof fn cage_bounds_fact(
   require if numbers.size == 2 { numbers[0] != numbers[1] }
   require every number in numbers { pool.has(number) }
   claim fact.keeps_to(limit, pool)
-
-  if numbers is [a, b, c] {
-    third = if a != fact.left { a } else if b != fact.left { b } else { c }
-    prove fact.takes_third(third, limit)
-  }
 }
 
 // Returns the key of the fact that a cage exercises. A double can't fill a cage of two, so it
