@@ -36,6 +36,17 @@ expect_text pool/summary.svg '>Sheet 1: 1, 2, 3, 7, 8<'
 "$PROGRAM" --facts 1x --up-to 9999 --size 12 --sheets 2 --seed 1 --out long > printed
 expect_text printed 'Saved summary.svg. Together the sheets have 22 of your 9999 facts.'
 
+# The largest pool and size, under a largest result that leaves a double just one third number.
+"$PROGRAM" --facts 6+6,6+7 --numbers 0-9999 --size 12 --sheets all --max-result 12 --seed 1 \
+  --out low > printed
+expect_text printed '6 + 7 (needs a result above 12)'
+expect_text low/summary.svg '6 + 6 = 12: sheet 1'
+test "$(sed -n 's|.*>\([0-9]*\)+</text>|\1|p' low/*.svg | sort -n | tail -1)" -eq 12
+
+# Only one pair of these twelve numbers makes a cage that's small enough.
+"$PROGRAM" --facts 2x3 --numbers 2-13 --max-result 6 --seed 1 --out sparse > printed
+expect_text printed 'with 1 of your 1 facts'
+
 # A link at a sheet's name is refused, and neither the file behind it nor the old key changes.
 mkdir linked
 echo mine > linked/notes.txt
