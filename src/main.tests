@@ -399,6 +399,41 @@ test "two facts of division share a sheet that gives little away" with scenarios
   })
 }
 
+test "a class set of three numbers gives much away only once every better choice is used up"
+    with scenarios {
+  set_time_limit(120s)
+  (options, sheets, fair_sheets) = each(
+    ("--facts 63/9", 30, 30),
+    ("--facts 9-6 --max-result 3", 30, 30),
+
+    // Only 1 and 11 make a cage with 7 or 77.
+    ("--facts 77/7", 25, 24),
+  )
+
+  var printed = ""
+  for number in 1..=sheets {
+    printed += "Saved sheet-{number}.svg and key-{number}.svg, with 1 of your 1 facts.\n"
+    if number > fair_sheets {
+      printed += "Sheet {number} gives away 5 of its 9 cells. Try allowing + or x.\n"
+    }
+  }
+
+  printed += "Saved summary.svg. Together the sheets have 1 of your 1 facts.\n"
+  printed += "To make the same puzzles again, use --seed 1.\n"
+  with_tool(() => {
+    expect run_command("{options} --size 3 --sheets {sheets} --seed 1 --out out")
+      == CommandResult { stdout: printed }
+  })
+}
+
+test "so does a class set for two facts" with scenarios {
+  set_time_limit(120s)
+  with_tool(() => {
+    printed = run_command("--facts 63/9,56/8 --size 3 --sheets 30 --seed 1 --out out").stdout
+    expect printed.count("with 1 of your 2 facts") == 30 and not printed.contains("gives away")
+  })
+}
+
 test "the pool is the numbers given, or else 1 to the tables' end and those of the facts"
     with scenarios {
   (options, numbers) = each(
