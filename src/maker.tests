@@ -1,7 +1,7 @@
 import ./arithmetic { Number, Operation }
 import ./facts { Fact }
 import ./model
-import ./puzzle { Numbers }
+import ./puzzle { Numbers, all_cells }
 import ./samples { lesson_of }
 
 fn sheets_for(lesson: Lesson, count: Size, seed: Int) -> List<Sheet> {
@@ -236,6 +236,68 @@ test "if every choice gives much away, no sheet is spent on avoiding it" {
   }
 
   expect sheet.puzzle.numbers == [2, 4, 6, 7, 11] and sheet.puzzle.gives_much_away()
+}
+
+// A few facts for sheets of three, with operations and a limit that leave some pairs without a
+// cage.
+fn sparse_lesson(edit rng: Rng) -> Lesson {
+  var pool: List<Number> = [0, 1, 2, 3, 4, 5, 6, 7, 9, 12, 14]
+  rng.shuffle(edit pool)
+  pool.truncate(3 + rng.below(5))
+
+  var facts = List<Fact>()
+  wanted = 1 + rng.below(3)
+  while facts.size < wanted {
+    operation = Operation.all[rng.below(4)]
+    fact = Fact.of(pool[rng.below(3)], operation, pool[rng.below(3)]) else continue
+    if facts.is_empty() and fact.left == fact.right { continue }
+    facts.push_unique(fact.key())
+  }
+
+  operations = Set.of(facts.map(fact => fact.operation)).into_list()
+  max_result = max(facts[0].answer(), 1) + [0, 0, 1, 3, 100][rng.below(5)]
+  Lesson { facts, numbers: pool, operations, size: 3, max_result }
+}
+
+// Whether some puzzle with this answer has the fact, one solution and at most three given numbers.
+fn could_be_fair(answer: Square, fact: Fact, lesson: Lesson) -> Bool {
+  model.all_cagings(all_cells(3), 3, answer, lesson.operations, lesson.max_result).any(cages => {
+    has_fact = cages.any(cage => {
+      cage.operation == fact.operation
+        and answer.numbers_in(cage.cells).sorted() == [fact.left, fact.right].sorted()
+    })
+
+    has_fact and model.all_solutions(Puzzle { numbers: answer.rows[0], cages }) == [answer]
+  })
+}
+
+test "a sheet of three gives much away only if no unused answer would do better for its facts" (
+  seed: u16,
+  is_hasty: Bool,
+) {
+  set_time_limit(120s)
+  var rng = random.new(seed)
+  lesson = sparse_lesson(edit rng)
+  var maker =
+    Maker.new(lesson, seed, Effort { squares: 1, steps_per_cell: if is_hasty { 1 } else { 20 } })
+  var lacking = lesson.facts.filter(fact => lesson.obstacle(fact) is none), used = Set<Square>()
+  for _ in 0..30 {
+    sheet = maker.next_sheet()
+
+    // Until every fact has had a turn, a sheet is for those that haven't.
+    aims = Tally.of(sheet, if lacking.is_empty() { lesson.facts } else { lacking }).requested
+    expect lacking.is_empty() or not aims.is_empty()
+    for fact in aims.map(line => line.fact) {
+      if fact.left == fact.right or sheet.puzzle.given_count() <= 3 { continue }
+      for third in lesson.numbers.filter(number => not fact.numbers().has(number)) {
+        answers = model.all_solutions(Puzzle { numbers: [fact.left, fact.right, third], cages: [] })
+        expect answers.all(answer => used.has(answer) or not could_be_fair(answer, fact, lesson))
+      }
+    }
+
+    lacking = Tally.of(sheet, lacking).left_out
+    used.add(sheet.answer)
+  }
 }
 
 test "a sheet is never just its answer, even if only one pair of numbers makes a cage" {
