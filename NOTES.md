@@ -31,8 +31,10 @@
 15. `--sheets all` ends at the first sheet by which every fact that can fit has been on one.
 16. The summary names a sheet beside a fact exactly when that sheet's key tallies the fact.
 17. With `--max-result N`, no cage of two or three cells, on any sheet or key, has a result above N.
-18. Without `--max-result`, the same options and seed print and save just what they did before there
-    was such an option.
+18. Without `--size`, or where none of its sheets gave away over a third, a seed makes the same puzzles
+    as it did at commit 882cfc3.
+19. At size 3, a sheet for a fact of two different numbers gives away over a third only if every number
+    of the pool that could join those two would do so too, or has no unused answer left.
 
 ## Other rules
 - A cage has at most three cells. Only sums and products have three.
@@ -55,6 +57,8 @@
   go to the smallest numbers of the pool, and to 0 last.
 - If a sheet would give away over a third of its cells, other numbers are tried, with fewer facts if
   need be. If none of those does better, the sheet with the most facts is saved, with its warning.
+- In rule 19, a sheet is for each of my facts that it has. But until every fact has had a turn, it's only
+  for those that it brings in, so that rule 10 holds.
 - The count of sheets never changes what's on them, so `--sheets all` and that count make the same.
 - Every comma parts two numbers, so `--numbers 500,1,000` is 500, 1 and 0.
 - A key or a summary whose lists don't fit is made longer than the paper.

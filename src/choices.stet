@@ -168,6 +168,16 @@ pub fn any_square(lesson: Lesson, is_wanted: fn(Square) -> Bool) -> Bool {
   first_choice(lesson, size, lesson.facts, is_wanted) is not none
 }
 
+// Returns a choice that has a wanted square: the fact's two numbers, and a third that makes a cage
+// with one of them.
+pub fn with_one_partner(fact: Fact, lesson: Lesson, is_wanted: fn(Square) -> Bool) -> Numbers? {
+  require fact.left != fact.right
+
+  own = fact.numbers()
+  partners = lesson.numbers.filter(third => own.any(number => lesson.can_pair(number, third)))
+  completed(own, in_order_of_preference(partners), 3, is_wanted)
+}
+
 // Numbers for a sheet, and those of them whose facts it should aim for.
 pub data Candidate { numbers: Numbers, focus: List<Number> }
 

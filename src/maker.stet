@@ -2,6 +2,7 @@
 import random { Rng }
 import ./caging
 import ./choices { Candidate }
+import ./facts { Fact }
 import ./lesson { Lesson }
 import ./puzzle { Numbers, Puzzle, Square, is_latin }
 import ./sheet { Sheet, suits }
@@ -117,7 +118,30 @@ fn Maker.candidates(self) -> List<Candidate> {
   choices.candidates(@lesson, @wishes, square => not @taken.has(square))
 }
 
-// Returns the first candidate's sheet, unless it gives much away and a later one's doesn't.
+// Returns a sheet of three numbers that has the fact and gives little away, if any unused square
+// allows one. That takes a third number that makes a cage with one of the fact's two. Without one,
+// a sheet with the fact shows at least four cells. With one, every square can do with three, though
+// perhaps only by dropping the other facts.
+fn Maker.fair_sheet_of_three(edit self, fact: Fact) -> Sheet? {
+  claim if result is some(sheet) {
+    suits(sheet, @lesson)
+      and @lesson.is_choice(sheet.puzzle.numbers)
+      and not @taken.has(sheet.answer)
+  }
+
+  claim identical(self, Maker { ..old self, rng: @rng })
+
+  numbers = try choices.with_one_partner(fact, @lesson, square => not @taken.has(square))
+  var sheet = @best_sheet(Candidate { numbers, focus: numbers })
+  while sheet.puzzle.gives_much_away() or Tally.of(sheet, [fact]).requested.is_empty() {
+    sheet = @attempt(numbers, @wishes.only(fact))
+  }
+
+  sheet
+}
+
+// Returns the first candidate's sheet, unless it gives much away and a later one's doesn't. At a
+// size of 3, every other choice for its facts of two different numbers comes next.
 fn Maker.fairest_sheet(edit self) -> Sheet {
   claim suits(result, @lesson) and @lesson.is_choice(result.puzzle.numbers)
   claim not @taken.has(result.answer)
@@ -130,6 +154,11 @@ fn Maker.fairest_sheet(edit self) -> Sheet {
   for candidate in candidates[1..] {
     sheet = @best_sheet(candidate)
     if not sheet.puzzle.gives_much_away() { return sheet }
+  }
+
+  if @lesson.size != 3 { return fullest }
+  for fact in @wishes.aims_of(fullest.puzzle.cages, fullest.answer) {
+    if fact.left != fact.right and @fair_sheet_of_three(fact) is some(sheet) { return sheet }
   }
 
   fullest

@@ -1,5 +1,4 @@
 import ./arithmetic { Number, Operation }
-import ./facts { Fact }
 import ./model
 import ./puzzle { Numbers, all_cells }
 import ./samples { lesson_of }
@@ -297,6 +296,24 @@ test "a sheet of three gives much away only if no unused answer would do better 
 
     lacking = Tally.of(sheet, lacking).left_out
     used.add(sheet.answer)
+  }
+}
+
+test "every square of three can give little away, even if its cages all look alike" {
+  (fact, numbers, operation, limit) = each(
+    ("9-6", "3,6,9", "-", 3),
+    ("8/4", "2,4,8", "/", 2),
+    ("0/7", "0,5,7", "/", 1),
+    ("1+2,1+1,2+2", "1,2,4", "+", 5),
+  )
+
+  lesson = lesson_of(fact, numbers, operation, 3, limit)
+  var maker = Maker.new(lesson, 1, Effort.usual(3))
+  for _ in 0..12 {
+    sheet = maker.fair_sheet_of_three(lesson.facts[0]) else panic("a square is still unused")
+    expect sheet.puzzle.given_count() <= 3 and not maker.taken.has(sheet.answer)
+    expect not Tally.of(sheet, lesson.facts[..1]).requested.is_empty()
+    maker.note_answer(sheet.answer)
   }
 }
 

@@ -52,6 +52,10 @@ pub fn Wishes.among(self, numbers: [Number], max_result: MaxResult?) -> Wishes {
   }
 }
 
+pub fn Wishes.only(self, fact: Fact) -> Wishes {
+  Wishes { ..self, sheets_with: @sheets_with.filter((wished, _) => wished == fact) }
+}
+
 // Returns the facts that have been on fewest sheets.
 pub fn Wishes.due(self) -> List<Fact> {
   fewest = @sheets_with.values().min()
@@ -66,6 +70,14 @@ pub fn Wishes.rarest_first(self) -> List<Fact> {
 pub fn Wishes.granted_by(self, cage: Cage, square: Square) -> Fact? {
   fact = try fact_of(cage, square)
   if @sheets_with.has(fact) { fact } else { none }
+}
+
+// Returns the facts that a sheet with these cages is for, rarest first. Those are the new ones that
+// it brings in, or if there are none, all the wishes that it grants.
+pub fn Wishes.aims_of(self, cages: [Cage], square: Square) -> List<Fact> {
+  granted = cages.filter_map(cage => @granted_by(cage, square))
+  fresh = granted.filter(fact => @sheets_with[fact] == 0)
+  if fresh.is_empty() { granted.sorted_by(fact => @sheets_with[fact]) } else { fresh }
 }
 
 // Whether some wished-for fact is on no sheet yet, and these cages have no such fact.
