@@ -1,4 +1,5 @@
 // These tests run the real main on a simulated machine.
+import file_details
 import server/scenarios {
   CommandResult, check_concurrent, main_host, read_file, run_command, set_disk_fault, write_file,
 }
@@ -679,6 +680,32 @@ test "a folder that can't be made is reported" with scenarios {
     expect failed.exit_code == 1
       and failed.stdout == ""
       and failed.stderr.starts_with("cages: \"out\"")
+  })
+}
+
+fn set_mode(name: Str, mode: Int) {
+  main_host().edit_disk(disk => {
+    with Fs, Disk, FileInfo, FileControl = edit disk { file_details.chmod("out/{name}.svg", mode) }
+  })
+}
+
+fn mode_of(name: Str) -> Int? {
+  main_host().edit_disk(disk => {
+    with Fs, Disk, FileInfo, FileControl = edit disk {
+      file_details.metadata("out/{name}.svg", false)?.mode
+    }
+  })
+}
+
+test "private pages stay private when they're replaced" with scenarios {
+  names = ["sheet-1", "key-1", "summary"]
+  with_tool(() => {
+    _ = run_command("{small} --sheets all --seed 1")
+    for name in names { set_mode(name, 0o600) }
+    expect run_command("{small} --sheets all --seed 2").exit_code == 0
+    for name in names {
+      expect page(name).contains("seed 2") and mode_of(name) == 0o600
+    }
   })
 }
 
