@@ -709,6 +709,37 @@ test "private pages stay private when they're replaced" with scenarios {
   })
 }
 
+type Mode = Int where 0 <= it <= 0o777
+
+// Each page is missing at first, or has a mode of its own.
+test "every page keeps its permissions, and a new one gets the usual ones" (
+  modes: (Mode?, Mode?, Mode?, Mode?, Mode?),
+) with scenarios {
+  umask = each(0o022, 0o077)
+  pages = Map.of_pairs([
+    ("sheet-1", modes.0),
+    ("key-1", modes.1),
+    ("sheet-2", modes.2),
+    ("key-2", modes.3),
+    ("summary", modes.4),
+  ])
+
+  with_tool(() => {
+    main_host().edit_disk(disk => { (disk.default_umask, disk.ignores_modes) = (umask, true) })
+    for name, before in pages {
+      mode = before else continue
+      write_file("out/{name}.svg", "old")
+      set_mode(name, mode)
+    }
+
+    expect run_command("--facts 6x7 --size 3 --sheets 2 --seed 1 --out out").exit_code == 0
+    expect disk_contents().0.size == pages.size
+    for name, before in pages {
+      expect page(name) != "old" and mode_of(name) == (before else (0o666 & ~umask))
+    }
+  })
+}
+
 test "a sheet that can't be replaced keeps its old key" with scenarios {
   with_tool(() => {
     write_file("out/sheet-1.svg/in the way", "mine")
