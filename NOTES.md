@@ -35,6 +35,7 @@
     as it did at commit 882cfc3.
 19. At size 3, a sheet for a fact of two different numbers gives away over a third only if every number
     of the pool that could join those two would do so too, or has no unused answer left.
+20. A page that's replaced keeps its permissions.
 
 ## Other rules
 - A cage has at most three cells. Only sums and products have three.
@@ -79,6 +80,8 @@
   repeats, the line on earlier pages, and last the seed.
 - The summary writes "sheet 2" for one sheet and "sheets 2, 4" for several. It lists the facts that are
   on no sheet as a key does, without their answers.
+- A link at a key's name gives way to a new page, with the usual permissions. A key that a killed run
+  left missing (rule 13) comes back as a new page too.
 - Two runs that save in one folder take turns, a whole run at a time.
 - If a page can't be written, as on a full disk, the old sheet and key of that number stay as they were.
   So does the old summary, if it's the summary that can't be written, and the exit code is 1.

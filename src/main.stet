@@ -180,7 +180,8 @@ fn read_lesson(options: Options) -> Lesson {
   Lesson { facts, numbers, operations, size: options.size, max_result }
 }
 
-// Writes a page in full, but leaves the old one in its place until the batch ends.
+// Writes a page in full, but leaves the old one in its place until the batch ends. With `:writable`
+// or `:link`, the new page takes the old one's permissions now, so the old one may then be removed.
 fn stage_page(
   edit batch: SaveBatch,
   folder: io.Folder,
@@ -208,7 +209,7 @@ fn save_pages(folder: io.Folder, sheet: Sheet, lesson: Lesson, heading: Heading)
 
   (sheet_name, key_name) = ("sheet-{heading.sheet}.svg", "key-{heading.sheet}.svg")
   file_changes.save_many((edit keys) => {
-    stage_page(edit keys, folder, key_name, answer_key.draw(sheet, lesson, heading), :anything)
+    stage_page(edit keys, folder, key_name, answer_key.draw(sheet, lesson, heading), :link)
     file_changes.save_many((edit sheets) => {
       stage_page(edit sheets, folder, sheet_name, handout.draw(sheet.puzzle, heading), :writable)
       folder.remove(key_name)

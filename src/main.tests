@@ -740,6 +740,15 @@ test "every page keeps its permissions, and a new one gets the usual ones" (
   })
 }
 
+test "a read-only key is replaced, and stays read-only" with scenarios {
+  with_tool(() => {
+    _ = run_command("{small} --seed 1")
+    set_mode("key-1", 0o400)
+    expect run_command("{small} --seed 2").exit_code == 0
+    expect page("key-1").contains("seed 2") and mode_of("key-1") == 0o400
+  })
+}
+
 test "a sheet that can't be replaced keeps its old key" with scenarios {
   with_tool(() => {
     write_file("out/sheet-1.svg/in the way", "mine")

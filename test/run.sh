@@ -60,5 +60,19 @@ ln -s ../linked/notes.txt week3/summary.svg
 if "$PROGRAM" --facts 6x7 --size 3 --out week3 > printed 2>&1; then exit 1; fi
 test "$(cat week3/summary.svg)" = mine
 
+# A link at a key's name gives way to a new page, and the file behind it doesn't change.
+umask 022
+rm linked/sheet-1.svg
+ln -sf notes.txt linked/key-1.svg
+"$PROGRAM" --facts 6x7 --numbers 6,7 --out linked > printed
+test "$(cat linked/notes.txt)" = mine
+test "$(ls -l linked/key-1.svg | cut -c 1-10)" = -rw-r--r--
+
+# A private key stays private.
+chmod 600 linked/key-1.svg
+"$PROGRAM" --facts 6x7 --numbers 6,7 --seed 2 --out linked > printed
+expect_text linked/key-1.svg 'seed 2'
+test "$(ls -l linked/key-1.svg | cut -c 1-10)" = -rw-------
+
 "$PROGRAM" --help > printed
 expect_text printed '--facts LIST'
