@@ -538,6 +538,47 @@ test "a fact that needs a result above the largest is listed, unless another rea
   })
 }
 
+test "a double whose own answer is within the largest result is told of its cage of three"
+    with scenarios {
+  (options, lines) = each(
+    (
+      "--facts 5+5,5+4,5+6 --numbers 1-6 --max-result 10",
+      """
+        Saved sheet-1.svg and key-1.svg, with 1 of your 3 facts.
+        Couldn't be worked in:
+          5 + 5 (a double needs a cage of three, which would be above 10)
+          5 + 6 (needs a result above 10)
+        """,
+    ),
+    (
+      "--facts 6x6,8x8,6x7,7x7,5x5 --numbers 6-9 --operations x,+ --max-result 49",
+      """
+        Saved sheet-1.svg and key-1.svg, with 1 of your 5 facts.
+        Couldn't be worked in:
+          6 × 6, 7 × 7 (a double needs a cage of three, which would be above 49)
+          8 × 8 (needs a result above 49)
+          5 × 5 (needs a number that isn't in the square)
+        """,
+    ),
+  )
+
+  with_tool(() => {
+    expect run_command("{options} --seed 1 --out out")
+      == CommandResult { stdout: "{lines}\nTo make the same puzzles again, use --seed 1.\n" }
+  })
+}
+
+test "so it is on a key, on the summary and in a refusal" with scenarios {
+  line = "5 + 5 (a double needs a cage of three, which would be above 10)"
+  options = "--size 5 --sheets all --max-result 10 --seed 1 --out out"
+  with_tool(() => {
+    expect run_command("--facts 5+ {options}").stdout.contains("\n  {line}\n")
+    for name in ["key-1", "summary"] { expect left_out_on(page(name)).has(line) }
+    expect run_command("--facts 5+5 {options}")
+      == CommandResult { exit_code: 2, stderr: "cages: none of your facts can fit:\n  {line}\n" }
+  })
+}
+
 test "the largest result doesn't limit the square's numbers" with scenarios {
   with_tool(() => {
     _ = run_command("--facts 84/7 --numbers 7,84 --max-result 12 --seed 1 --out out")
