@@ -74,8 +74,25 @@ Obstacle is Shown {
   }
 }
 
+// Whether what the reason says, as a teacher reads it, is true of the fact.
+spec fn is_true_of(reason: Obstacle, fact: Fact, lesson: Lesson) -> Bool {
+  is_double = fact.left == fact.right
+  match reason {
+    :not_allowed(operation) => operation == fact.operation and not lesson.operations.has(operation)
+    :missing_number => not (lesson.numbers.has(fact.left) and lesson.numbers.has(fact.right))
+    :same_number_twice => is_double and fact.operation is :subtract | :divide
+    :only_zero => is_double
+      and fact.operation == :multiply
+      and every third in lesson.numbers { third == fact.left or [fact.left, third].has(0) }
+    :result_above(limit) => lesson.max_result == limit and fact.answer() > limit
+    :no_room => false  // Only a search can tell.
+  }
+}
+
 // Returns what keeps a fact out of every puzzle for this lesson, if anything does.
 pub fn Lesson.obstacle(self, fact: Fact) -> Obstacle? {
+  claim if result is some(reason) { is_true_of(reason, fact, self) }
+
   if not @operations.has(fact.operation) { return :not_allowed(fact.operation) }
   is_double = fact.left == fact.right
   if is_double and not fact.operation.combines_many { return :same_number_twice }
