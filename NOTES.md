@@ -1,11 +1,7 @@
 # Notes
 
 ## Open questions
-- **Is "needs a result above N" the right reason for a double whose own answer is within N?** A double
-  only fits in a cage of three, and the limit holds for that whole cage. So with `--numbers 6-9
-  --max-result 144`, 6 × 6 can't fit, since its smallest cage is 6 × 6 × 7 = 252. It's listed as
-  "6 × 6 (needs a result above 144)", which is true of the cage, but may puzzle someone who thinks of
-  36. The alternative is a reason of its own, which the ticket doesn't give.
+None.
 
 ## Rules that must always hold
 1. Each puzzle has exactly one solution, and it's the one on the key.
@@ -36,6 +32,7 @@
 19. At size 3, a sheet for a fact of two different numbers gives away over a third only if every number
     of the pool that could join those two would do so too, or has no unused answer left.
 20. A page that's replaced keeps its permissions.
+21. The reason given for leaving a fact out is true.
 
 ## Other rules
 - A cage has at most three cells. Only sums and products have three.
@@ -43,8 +40,7 @@
 - A double, such as 6 × 6, counts when it's the first step of a cage of three, as in 6 × 6 × 2. Any
   other fact counts only when a cage holds just its two numbers.
 - A double doesn't count in a product that also has a 0, since the 0 gives the answer away.
-- A fact "needs a result above N" if its answer is above `--max-result`, or if it's a double and every
-  cage of three that could hold it is. Any other reason but "no room was found" comes before that one.
+- Any other reason but "no room was found" comes before the two that name the `--max-result`.
 - On the first sheet, doubles give way to the other facts.
 - 6 × 7 and 7 × 6 are one fact. A fact that's named twice is kept once.
 - A table ends at 12, unless the teacher says otherwise.

@@ -1,6 +1,6 @@
 // What the teacher asks for, and why some of it may be out of reach.
 import ./arithmetic { MaxResult, Number, Operation, is_within, result_of }
-import ./facts { Fact }
+import ./facts { Fact, exercises }
 import ./puzzle { Cage, Cell, Numbers, Square, max_side }
 
 // The numbers that a lesson's sheets may have.
@@ -59,6 +59,7 @@ pub type Obstacle =
   | same_number_twice
   | only_zero
   | result_above(MaxResult)
+  | cage_of_three_above(MaxResult)
   | no_room
 
 Obstacle is Shown {
@@ -69,6 +70,7 @@ Obstacle is Shown {
       :same_number_twice => "a cage of two can't hold the same number twice"
       :only_zero => "a zero in the cage would give the answer away"
       :result_above(limit) => "needs a result above {limit}"
+      :cage_of_three_above(limit) => "a double needs a cage of three, which would be above {limit}"
       :no_room => "no room was found"
     }
   }
@@ -85,6 +87,15 @@ spec fn is_true_of(reason: Obstacle, fact: Fact, lesson: Lesson) -> Bool {
       and fact.operation == :multiply
       and every third in lesson.numbers { third == fact.left or [fact.left, third].has(0) }
     :result_above(limit) => lesson.max_result == limit and fact.answer() > limit
+    :cage_of_three_above(limit) => is_double
+      and lesson.max_result == limit
+      and fact.answer() <= limit
+      and every third in lesson.numbers {
+        cage = [fact.left, fact.left, third]
+        if exercises(fact.operation, cage, fact) {
+          result_of(fact.operation, cage) is some(amount) and amount > limit
+        }
+      }
     :no_room => false  // Only a search can tell.
   }
 }
@@ -104,7 +115,8 @@ pub fn Lesson.obstacle(self, fact: Fact) -> Obstacle? {
   }
 
   limit = try @max_result
-  if fact.keeps_to(limit, @numbers) { none } else { :result_above(limit) }
+  if fact.keeps_to(limit, @numbers) { return none }
+  if fact.answer() > limit { :result_above(limit) } else { :cage_of_three_above(limit) }
 }
 
 // Groups facts that were left out by the reason for it, in the order that the reasons come up.

@@ -26,18 +26,18 @@ test "a fact's answer may be the largest result, but no more" {
 }
 
 test "a double needs room for its smallest cage of three" {
-  (fact, numbers, smallest) = each(
-    ("6x6", "1,6,7", 36),
-    ("6x6", "0,2,6", 72),
-    ("6x6", "6-9", 252),
-    ("1x1", "0-3", 2),
-    ("6+6", "0,6,7", 12),
-    ("6+6", "6-9", 19),
-    ("0+0", "0,5", 5),
+  (fact, numbers, smallest, reason) = each(
+    ("6x6", "1,6,7", 36, Obstacle.result_above(35)),
+    ("6x6", "0,2,6", 72, Obstacle.cage_of_three_above(71)),
+    ("6x6", "6-9", 252, Obstacle.cage_of_three_above(251)),
+    ("1x1", "0-3", 2, Obstacle.cage_of_three_above(1)),
+    ("6+6", "0,6,7", 12, Obstacle.result_above(11)),
+    ("6+6", "6-9", 19, Obstacle.cage_of_three_above(18)),
+    ("0+0", "0,5", 5, Obstacle.cage_of_three_above(4)),
   )
 
   expect obstacle_under(smallest, fact, numbers) is none
-  expect obstacle_under(smallest - 1, fact, numbers) == :result_above(smallest - 1)
+  expect obstacle_under(smallest - 1, fact, numbers) == reason
 }
 
 test "any other reason comes before the largest result" {
@@ -45,4 +45,6 @@ test "any other reason comes before the largest result" {
   expect obstacle_under(1, "6x8", "6,9") == :missing_number
   expect obstacle_under(1, "6/6", "6,9") == :same_number_twice
   expect obstacle_under(1, "6x6", "0,6") == :only_zero
+  expect obstacle_under(36, "6x6", "0,6") == :only_zero
+  expect obstacle_under(36, "6x6", "2,7") == :missing_number
 }

@@ -527,7 +527,7 @@ test "a fact that needs a result above the largest is listed, unless another rea
         Saved sheet-1.svg and key-1.svg, with 1 of your 2 facts.
         Saved summary.svg. Together the sheets have 1 of your 2 facts.
         Couldn't be worked in:
-          6 × 6 (needs a result above 144)
+          6 × 6 (a double needs a cage of three, which would be above 144)
         """,
     ),
   )

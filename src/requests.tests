@@ -180,8 +180,10 @@ fn Request.reason_to_omit(self, fact: Problem) -> Text {
     "needs a number that isn't in the square"
   } else if is_double and fact.operation == :multiply and not can_avoid_zero {
     "a zero in the cage would give the answer away"
-  } else if @max_result is some(limit) and @results_for(fact).all(amount => amount > limit) {
+  } else if @max_result is some(limit) and fact.answer() > limit {
     "needs a result above {limit}"
+  } else if @max_result is some(limit) and @results_for(fact).all(amount => amount > limit) {
+    "a double needs a cage of three, which would be above {limit}"
   } else {
     "no room was found"
   }
