@@ -180,6 +180,28 @@ test "a sheet that gives much away is saved, with a warning" with scenarios {
   })
 }
 
+test "the warning names the largest result if that keeps two numbers from being a cage"
+    with scenarios {
+  (options, warning) = each(
+    (
+      "--facts 9-6 --numbers 6,9,20,40 --max-result 3",
+      "10 of its 16 cells. Try allowing + or x, and a higher --max-result.",
+    ),
+    ("--facts 6x7 --numbers 6-8 --max-result 42", "5 of its 9 cells. Try a higher --max-result."),
+  )
+
+  printed = """
+    Saved sheet-1.svg and key-1.svg, with 1 of your 1 facts.
+    Sheet 1 gives away {warning}
+    To make the same puzzles again, use --seed 1.
+
+    """
+
+  with_tool(() => {
+    expect run_command("{options} --seed 1 --out out") == CommandResult { stdout: printed }
+  })
+}
+
 fn warning_for(given: Size, operations: Str) -> Text? {
   puzzle = Puzzle { numbers: [2, 6, 7], cages: List.filled(given, cage(none, 6, [(0, 0)])) }
   giveaway_warning(puzzle, lesson_of("6/2", "2,6,7", operations), 5)
