@@ -214,6 +214,28 @@ test "the warning starts above a third, and suggests + or x only if neither is a
     == "Sheet 5 gives away 4 of its 9 cells. Try allowing + or x."
 }
 
+type Small = Int where 0 <= it <= 12
+
+test "the advice names the limit just when its other advice would leave two numbers with no cage" (
+  picked: (Small, Small, Small, Small),
+  first: Operation,
+  second: Operation,
+) {
+  drawn: List<Number> = [picked.0, picked.1, picked.2, picked.3]
+  numbers = Numbers.of(Set.of(drawn).into_list()) else return
+  puzzle = Puzzle { numbers, cages: List.filled(6, cage(none, 6, [(0, 0)])) }
+
+  // The pool's other numbers aren't on the sheet, so they mustn't count.
+  pool = numbers + [9998, 9999]
+  for limit in 0..=133 {
+    max_result = MaxResult.of(limit)
+    lesson = Lesson { facts: [], numbers: pool, operations: [first, second], size: 4, max_result }
+    request = Request { facts: [], numbers: pool, operations: [first, second], max_result }
+    expect giveaway_warning(puzzle, lesson, 1)
+      == "Sheet 1 gives away 6 of its {numbers.size.pow(2)} cells.{request.advice_for(numbers)}"
+  }
+}
+
 test "an earlier run's pages are named, and no other file is touched" with scenarios {
   with_tool(() => {
     others = [

@@ -273,6 +273,27 @@ pub fn expect_true_summary(request: Request, keys: [Text], summary: Str) {
   expect left_out_on(summary).sorted() == request.omissions(keys.flat_map(key => problems_on(key)))
 }
 
+// Returns the end of the warning for a sheet of these numbers. It names the limit if two of them
+// would still have no cage once the teacher had allowed all that it suggests.
+pub fn Request.advice_for(self, numbers: [Number]) -> Text {
+  suggests_more = @operations.all(operation => operation is :subtract | :divide)
+  operations = @operations + if suggests_more { [Operation.add, Operation.multiply] } else { [] }
+  is_limit_in_the_way = @max_result is some(limit) and numbers.any(a => numbers.any(b => {
+    results = operations.flat_map(operation => {
+      [(a, b), (b, a)].filter_map(((left, right)) => model.answer_to(left, operation, right))
+    })
+
+    a != b and results.all(amount => amount > limit)
+  }))
+
+  match (suggests_more, is_limit_in_the_way) {
+    (true, true) => " Try allowing + or x, and a higher --max-result."
+    (true, false) => " Try allowing + or x."
+    (false, true) => " Try a higher --max-result."
+    (false, false) => ""
+  }
+}
+
 // Expects the command to have counted each key's facts and given cells, listed the facts that are
 // on none, and said when the answers repeat.
 pub fn expect_true_report(request: Request, keys: [Text], has_summary: Bool, printed: Str) {
@@ -287,9 +308,8 @@ pub fn expect_true_report(request: Request, keys: [Text], has_summary: Bool, pri
 
     given = cages_on(key).count(cage => cage.operation is none)
     cells = request.side().pow(2)
-    is_limited = request.operations.all(operation => operation is :subtract | :divide)
-    advice = if is_limited { " Try allowing + or x." } else { "" }
     if given > cells / 3 {
+      advice = request.advice_for(answer_on(key).rows[0])
       opening.push("Sheet {at + 1} gives away {given} of its {cells} cells.{advice}")
     }
   }
