@@ -68,7 +68,9 @@ None.
 - Squares that can hold no cage are used last, after the other squares of every choice of numbers. With
   `--facts 8/4 --numbers 4,5,7,8`, they're sheets 545 to 576, which show their whole answer.
 - If more than a third of a sheet's cells are cages of one cell, that's said straight after its "Saved"
-  line. The line suggests allowing + or x if neither is allowed.
+  line. The line suggests allowing + or x if neither is allowed. It suggests a higher `--max-result` if
+  some two of that sheet's numbers can't be a cage within it, by any operation that's allowed or that the
+  line suggests.
 - An earlier run's pages are named, and never removed. They're each `sheet-K.svg` and `key-K.svg` whose
   K is digits with no leading zero and is above the count of sheets, in order of K, sheet before key.
   Last comes `summary.svg`, if this run saves none.

@@ -49,6 +49,11 @@ pub fn Lesson.can_pair(self, a: Number, b: Number) -> Bool {
   })
 }
 
+// Whether every two of these numbers can be a cage.
+pub fn Lesson.pairs_all(self, numbers: [Number]) -> Bool {
+  numbers.all(a => numbers.all(b => a == b or @can_pair(a, b)))
+}
+
 // Whether any cage can be made. Division alone makes none of 2, 3 and 7, for example.
 pub fn Lesson.has_cages(self) -> Bool { @numbers.any(a => @numbers.any(b => @can_pair(a, b))) }
 

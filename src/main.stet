@@ -269,12 +269,23 @@ fn print_left_out(lesson: Lesson, left_out: [Fact]) {
   }
 }
 
+table giveaway_advice(can_add_or_multiply: Bool, is_limit_enough: Bool) -> Str {
+  true  | true  => ""
+  true  | false => " Try a higher --max-result."
+  false | true  => " Try allowing + or x."
+  false | false => " Try allowing + or x, and a higher --max-result."
+}
+
 fn giveaway_warning(puzzle: Puzzle, lesson: Lesson, number: Int) -> Text? {
   if not puzzle.gives_much_away() { return none }
 
   (given, cells) = (puzzle.given_count(), puzzle.side() * puzzle.side())
   can_add_or_multiply = lesson.operations.has(:add) or lesson.operations.has(:multiply)
-  advice = if can_add_or_multiply { "" } else { " Try allowing + or x." }
+
+  // Once + or x is allowed, only the limit can keep two numbers from being a cage.
+  suggested: List<Operation> = if can_add_or_multiply { [] } else { [:add, :multiply] }
+  advised = Lesson { ..lesson, operations: lesson.operations + suggested }
+  advice = giveaway_advice(can_add_or_multiply, advised.pairs_all(puzzle.numbers))
   "Sheet {number} gives away {given} of its {cells} cells.{advice}"
 }
 

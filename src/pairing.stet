@@ -42,8 +42,7 @@ pub fn with_partners(
 ) -> List<Number> {
   unused = spares.filter(spare => not group.has(spare))
   var best = group + unused.first_items(size - group.size)
-  all_pair = best.all(a => best.all(b => a == b or lesson.can_pair(a, b)))
-  if all_pair or best.size == group.size { return best }
+  if lesson.pairs_all(best) or best.size == group.size { return best }
 
   friendliest = unused.sorted_by(spare => -group.count(number => lesson.can_pair(spare, number)))
   shortlist = unused.first_items(shortlist_size) + friendliest.first_items(shortlist_size)
