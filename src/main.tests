@@ -710,6 +710,45 @@ test "a mistake is explained, and nothing is saved" with scenarios {
   })
 }
 
+test "a thousands comma is a mistake, and nothing is saved" with scenarios {
+  (numbers, quoted) = each(
+    ("500,1,000,2,3", "000"),
+    ("2,3,050-55", "050"),
+    ("2,3,45-050", "050"),
+    ("1-1,000 --size 4", "000"),
+
+    // These also have a 1 twice, or a range that runs backward, but only because of the comma.
+    ("1,2,3,1,000", "000"),
+    ("2,3,995-1,000", "000"),
+  )
+
+  with_tool(() => {
+    before = disk_contents()
+    expect run_command("--facts 2x3 --numbers {numbers} --seed 1 --out out") == CommandResult {
+      exit_code: 2,
+      stderr: "cages: '{quoted}' looks like the end of a larger number: write 1000 with no comma\n",
+    }
+
+    expect disk_contents() == before
+  })
+}
+
+test "07 is 7, and 1,500 is two numbers" with scenarios {
+  printed = """
+    Saved sheet-1.svg and key-1.svg, with 1 of your 2 facts.
+    Couldn't be worked in:
+      3 × 500 (needs a number that isn't in the square)
+    To make the same puzzles again, use --seed 1.
+
+    """
+
+  with_tool(() => {
+    expect run_command("--facts 2x7,3x500 --numbers 0,2,07,1,500 --seed 1 --out out")
+      == CommandResult { stdout: printed }
+    expect numbers_on(1) == [0, 1, 2, 7, 500]
+  })
+}
+
 test "a lesson in which no fact can fit is refused, and the disk is left alone" with scenarios {
   (options, lines) = each(
     (
