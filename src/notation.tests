@@ -13,6 +13,28 @@ test "refuses numbers that can't make a square" {
   expect read_numbers(list) fails Mistake { .. }
 }
 
+type Digit = Int where 1 <= it <= 9
+type BelowHundred = Int where 0 <= it <= 99
+
+test "a number such as 1,050 is refused for its comma, whatever is around it" (
+  thousands: Digit,
+  rest: BelowHundred,
+  other: Number,
+) {
+  written = (1000 * thousands + rest).with_commas().replace(",", each(",", ", "))
+  item = each(written, "{other}-{written}", "{written} - {other}", "{written}-{written}")
+  list = each(item, "{other},{item}", "{thousands},{item}", "{item},{other}")
+  expect read_pool(list) fails Mistake {
+    message: "'{rest.zero_pad(3)}' looks like the end of a larger number: write 1000 with no comma",
+  }
+}
+
+test "a number with any other leading zeros is read as it is without them" (number: Number) {
+  written = number.zero_pad(each(1..=6))
+  if written.size == 3 and number < 100 { return }
+  expect read_pool(each(written, "{written}-{written}")) == [number]
+}
+
 test "reads operations by sign or name" {
   expect read_operations("x, ÷,add,-,*") == [:multiply, :divide, :add, :subtract]
   expect read_operations(each("", "x+", "times")) fails Mistake { .. }
