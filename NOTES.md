@@ -57,7 +57,8 @@ None.
 - In rule 19, a sheet is for each of my facts that it has. But until every fact has had a turn, it's only
   for those that it brings in, so that rule 10 holds.
 - The count of sheets never changes what's on them, so `--sheets all` and that count make the same.
-- Every comma parts two numbers, so `--numbers 500,1,000` is 500, 1 and 0.
+- A number such as 000 is reported before any other mistake in `--numbers`. Other leading zeros, as in
+  0050 or anywhere in `--facts`, are ignored.
 - A key or a summary whose lists don't fit is made longer than the paper.
 - "No room was found" means that the search didn't fit the fact in. Enough sheets always will.
 - A key lists what its own sheet left out. The command prints what every sheet left out.

@@ -23,8 +23,22 @@ fn items(list: Str) -> List<Str> { list.split(',').map(item => item.trim()) }
 
 fn read_number(text: Str) -> Number? { Number.of(try text.trim().parse_digits(10)) }
 
+// Refuses a number such as 000 or 050, which is what a comma leaves of 1,000 or 1,050.
+fn refuse_thousands_comma(list: Str) {
+  for text in items(list).flat_map(item => item.split('-').map(end => end.trim())) {
+    if text.size == 3 and text.starts_with("0") and read_number(text) is not none {
+      fail Mistake {
+        message: "'{text}' looks like the end of a larger number: write 1000 with no comma",
+      }
+    }
+  }
+}
+
 // Reads numbers and ranges, as in "3,4,6-8", and sorts them.
 pub fn read_pool(list: Str) -> Pool {
+  // This comes first, or "995-1,000" would be called a range that runs backward.
+  refuse_thousands_comma(list)
+
   var numbers = List<Number>()
   for item in items(list) {
     (first, last) = item.cut('-')
