@@ -59,7 +59,6 @@ None.
 - The count of sheets never changes what's on them, so `--sheets all` and that count make the same.
 - A number such as 000 is reported before any other mistake in `--numbers`. Other leading zeros, as in
   0050 or anywhere in `--facts`, are ignored.
-- A key or a summary whose lists don't fit is made longer than the paper.
 - "No room was found" means that the search didn't fit the fact in. Enough sheets always will.
 - A key lists what its own sheet left out. The command prints what every sheet left out.
 - A lesson is refused if each of its facts has a reason other than "no room was found". The facts go
