@@ -4,25 +4,13 @@ import server/scenarios {
   CommandResult, check_concurrent, main_host, read_file, run_command, set_disk_fault, write_file,
 }
 import ./pictures { grid_of, texts }
-import ./reading { answer_on, cages_on, left_out_on, puzzle_on }
+import ./reading { answer_on, cages_on, left_out_on }
 import ./requests {
   Problem, Request, expect_fair_pages, expect_true_key, expect_true_refusal, expect_true_report,
   expect_true_summary, random_request,
 }
 import ./samples { cage, lesson_of }
-
-fn with_tool(scene: fn()) { scenarios.run(main, autostart: false, scene) }
-
-fn page(name: Str) -> Text {
-  read_file("out/{name}.svg") else panic("{name} wasn't saved")
-}
-
-// Returns every file with its contents, and every folder.
-fn disk_contents() -> (Map<Text, List<u8>>, Map<Text, Bool>) {
-  main_host().edit_disk(disk => (copy disk.files, copy disk.folders))
-}
-
-const small = "--facts 6x7 --numbers 6,7 --out out"
+import ./tool { disk_contents, numbers_on, page, saved_lines, small, success, with_tool }
 
 test "saves each sheet with its key, and lists the facts that are on none" with scenarios {
   with_tool(() => {
@@ -32,13 +20,10 @@ test "saves each sheet with its key, and lists the facts that are on none" with 
       Couldn't be worked in:
         6 × 1, 6 × 3 (needs a number that isn't in the square)
         6 + 7 (addition isn't allowed)
-      To make the same puzzles again, use --seed 5.
-
       """
 
     options = "--facts 6x,6x7,6+7 --up-to 3 --numbers 2,6,7 --operations x --title 'Week 3'"
-    expect run_command("{options} --sheets 2 --seed 5 --out out")
-      == CommandResult { stdout: printed }
+    expect run_command("{options} --sheets 2 --seed 5 --out out") == success(printed, seed: 5)
     for number in 1..=2 {
       (sheet, key) = (page("sheet-{number}"), page("key-{number}"))
       labels = texts(grid_of(sheet))
@@ -171,12 +156,11 @@ test "the operations are those of the facts, unless they're given" with scenario
 test "a sheet that gives much away is saved, with a warning" with scenarios {
   with_tool(() => {
     options = "--facts 42/6,42/7 --numbers 5-8,42 --seed 1 --out out"
-    saved = "Saved sheet-1.svg and key-1.svg, with 2 of your 2 facts.\n"
-    warning = "Sheet 1 gives away 15 of its 25 cells. Try allowing + or x.\n"
-    seed = "To make the same puzzles again, use --seed 1.\n"
-    expect run_command(options) == CommandResult { stdout: saved + warning + seed }
+    saved = "Saved sheet-1.svg and key-1.svg, with 2 of your 2 facts."
+    warning = "Sheet 1 gives away 15 of its 25 cells. Try allowing + or x."
+    expect run_command(options) == success("{saved}\n{warning}")
     expect cages_on(page("sheet-1")).count(cage => cage.cells.size == 1) == 15
-    expect run_command("{options} --operations /,+") == CommandResult { stdout: saved + seed }
+    expect run_command("{options} --operations /,+") == success(saved)
   })
 }
 
@@ -193,12 +177,10 @@ test "the warning names the largest result if that keeps two numbers from being 
   printed = """
     Saved sheet-1.svg and key-1.svg, with 1 of your 1 facts.
     Sheet 1 gives away {warning}
-    To make the same puzzles again, use --seed 1.
-
     """
 
   with_tool(() => {
-    expect run_command("{options} --seed 1 --out out") == CommandResult { stdout: printed }
+    expect run_command("{options} --seed 1 --out out") == success(printed)
   })
 }
 
@@ -250,23 +232,19 @@ test "an earlier run's pages are named, and no other file is touched" with scena
       Couldn't be worked in:
         6 × 13 (needs a number that isn't in the square)
       Left from an earlier run: key-3.svg, sheet-10.svg.
-      To make the same puzzles again, use --seed 1.
-
       """
 
     expect run_command("--facts 6x7,6x13 --numbers 6-9 --sheets 2 --seed 1 --out out")
-      == CommandResult { stdout: printed }
+      == success(printed)
     second = (page("sheet-2"), page("key-2"))
 
     printed_next = """
       Saved sheet-1.svg and key-1.svg, with 2 of your 2 facts.
       Left from an earlier run: sheet-2.svg, key-2.svg, key-3.svg, sheet-10.svg.
-      To make the same puzzles again, use --seed 2.
-
       """
 
     expect run_command("--facts 6x7,7x8 --numbers 6-9 --seed 2 --out out")
-      == CommandResult { stdout: printed_next }
+      == success(printed_next, seed: 2)
     expect (page("sheet-2"), page("key-2")) == second
     for name in others { expect read_file("out/{name}") == name }
     expect disk_contents().0.size == others.size + 4
@@ -287,12 +265,10 @@ test "the notices come in order, between the sheets' own lines and the seed" wit
         6 × 9 (needs a number that isn't in the square)
       These numbers have only 2 different answers, so answers repeat from sheet 3.
       Left from an earlier run: key-4.svg.
-      To make the same puzzles again, use --seed 1.
-
       """
 
     expect run_command("--facts 6x7,6x9 --numbers 6,7 --sheets 3 --seed 1 --out out")
-      == CommandResult { stdout: printed }
+      == success(printed)
   })
 }
 
@@ -308,12 +284,10 @@ test "a summary replaces the old one, and any other run leaves it and names it l
       Couldn't be worked in:
         6 × 9 (needs a number that isn't in the square)
       Left from an earlier run: sheet-3.svg.
-      To make the same puzzles again, use --seed 1.
-
       """
 
     expect run_command("--facts 6x7,6x6,6x9 --numbers 6,7 --sheets all --seed 1 --out out")
-      == CommandResult { stdout: printed }
+      == success(printed)
     saved = page("summary")
     expect texts(saved)[0] == "Arithmetic Cages" and texts(saved).has("Summary · seed 1")
 
@@ -327,47 +301,38 @@ test "a summary replaces the old one, and any other run leaves it and names it l
 
 test "three numbers have twelve answers, and a longer run says so once" with scenarios {
   sheets = each(12, 13, 15)
+  var printed = """
+    {saved_lines(sheets, facts: 2)}
+    Couldn't be worked in:
+      6 × 9 (needs a number that isn't in the square)
+    """
+
+  if sheets > 12 {
+    printed += "\nThese numbers have only 12 different answers, so answers repeat from sheet 13."
+  }
+
   with_tool(() => {
-    var printed = ""
-    for number in 1..=sheets {
-      printed += "Saved sheet-{number}.svg and key-{number}.svg, with 1 of your 2 facts.\n"
-    }
-
-    printed += "Couldn't be worked in:\n  6 × 9 (needs a number that isn't in the square)\n"
-    if sheets > 12 {
-      printed += "These numbers have only 12 different answers, so answers repeat from sheet 13.\n"
-    }
-
-    printed += "To make the same puzzles again, use --seed 1.\n"
     expect run_command("--facts 6x7,6x9 --numbers 6-8 --sheets {sheets} --seed 1 --out out")
-      == CommandResult { stdout: printed }
+      == success(printed)
     expect Set.of(List.filled_by(12, at => answer_on(page("key-{at + 1}")))).size == 12
   })
 }
 
 test "with a size, the line on repeats counts the squares of every choice" with scenarios {
   with_tool(() => {
-    var printed = ""
-    for number in 1..=25 {
-      printed += "Saved sheet-{number}.svg and key-{number}.svg, with 1 of your 2 facts.\n"
-    }
-
-    printed += """
+    printed = """
+      {saved_lines(25, facts: 2)}
       Saved summary.svg. Together the sheets have 1 of your 2 facts.
       Couldn't be worked in:
         6 × 13 (needs a number that isn't in the square)
       These numbers have only 24 different answers, so answers repeat from sheet 25.
-      To make the same puzzles again, use --seed 1.
-
       """
 
     expect run_command("--facts 6x7,6x13 --numbers 6-9 --size 3 --sheets 25 --seed 1 --out out")
-      == CommandResult { stdout: printed }
+      == success(printed)
     expect Set.of(List.filled_by(24, at => answer_on(page("key-{at + 1}")))).size == 24
   })
 }
-
-fn numbers_on(sheet: Int) -> Numbers { puzzle_on(page("sheet-{sheet}")).numbers }
 
 test "each sheet gets the numbers of a fact that's lacking, and small ones for the rest"
     with scenarios {
@@ -377,20 +342,19 @@ test "each sheet gets the numbers of a fact that's lacking, and small ones for t
       Saved sheet-2.svg and key-2.svg, with 1 of your 3 facts.
       Saved sheet-3.svg and key-3.svg, with 1 of your 3 facts.
       Saved summary.svg. Together the sheets have 3 of your 3 facts.
-      To make the same puzzles again, use --seed 1.
-
       """
 
     expect run_command("--facts 6x7,8x9,4x12 --size 3 --sheets all --seed 1 --out out")
-      == CommandResult { stdout: printed }
+      == success(printed)
     expect [1, 2, 3].map(sheet => numbers_on(sheet)).sorted() == [[1, 4, 12], [1, 6, 7], [1, 8, 9]]
 
-    expect run_command("--facts 6x7,7x8 --numbers 6-9 --seed 2 --out out").stdout == """
+    printed_next = """
       Saved sheet-1.svg and key-1.svg, with 2 of your 2 facts.
       Left from an earlier run: sheet-2.svg, key-2.svg, sheet-3.svg, key-3.svg, summary.svg.
-      To make the same puzzles again, use --seed 2.
-
       """
+
+    expect run_command("--facts 6x7,7x8 --numbers 6-9 --seed 2 --out out")
+      == success(printed_next, seed: 2)
   })
 }
 
@@ -402,12 +366,10 @@ test "a fact whose numbers merely weren't chosen is left out for want of room" w
       Couldn't be worked in:
         9 × 12 (no room was found)
         6 × 25 (needs a number that isn't in the square)
-      To make the same puzzles again, use --seed 1.
-
       """
 
     expect run_command("--facts 9x12,6x7,6x25,6x8,7x8 --numbers 1-20 --size 3 --seed 1 --out out")
-      == CommandResult { stdout: printed }
+      == success(printed)
     expect left_out_on(page(each("key-1", "summary")))
       == ["9 × 12 (no room was found)", "6 × 25 (needs a number that isn't in the square)"]
   })
@@ -435,39 +397,32 @@ test "two facts of division share a sheet that gives little away" with scenarios
     printed = """
       Saved sheet-1.svg and key-1.svg, with 2 of your 2 facts.
       Saved summary.svg. Together the sheets have 2 of your 2 facts.
-      To make the same puzzles again, use --seed 1.
-
       """
 
     expect run_command("--facts 42/6,42/7 --size 5 --sheets all --seed 1 --out out")
-      == CommandResult { stdout: printed }
+      == success(printed)
   })
 }
 
 test "a class set of three numbers gives much away only once every better choice is used up"
     with scenarios {
   set_time_limit(120s)
-  (options, sheets, fair_sheets) = each(
-    ("--facts 63/9", 30, 30),
-    ("--facts 9-6 --max-result 3", 30, 30),
+  (options, sheets, warning) = each(
+    ("--facts 63/9", 30, ""),
+    ("--facts 9-6 --max-result 3", 30, ""),
 
     // Only 1 and 11 make a cage with 7 or 77.
-    ("--facts 77/7", 25, 24),
+    ("--facts 77/7", 25, "\nSheet 25 gives away 5 of its 9 cells. Try allowing + or x."),
   )
 
-  var printed = ""
-  for number in 1..=sheets {
-    printed += "Saved sheet-{number}.svg and key-{number}.svg, with 1 of your 1 facts.\n"
-    if number > fair_sheets {
-      printed += "Sheet {number} gives away 5 of its 9 cells. Try allowing + or x.\n"
-    }
-  }
+  printed = """
+    {saved_lines(sheets, facts: 1)}{warning}
+    Saved summary.svg. Together the sheets have 1 of your 1 facts.
+    """
 
-  printed += "Saved summary.svg. Together the sheets have 1 of your 1 facts.\n"
-  printed += "To make the same puzzles again, use --seed 1.\n"
   with_tool(() => {
     expect run_command("{options} --size 3 --sheets {sheets} --seed 1 --out out")
-      == CommandResult { stdout: printed }
+      == success(printed)
   })
 }
 
@@ -577,8 +532,7 @@ test "a fact that needs a result above the largest is listed, unless another rea
   )
 
   with_tool(() => {
-    expect run_command("{options} --seed 1 --out out")
-      == CommandResult { stdout: "{lines}\nTo make the same puzzles again, use --seed 1.\n" }
+    expect run_command("{options} --seed 1 --out out") == success(lines)
   })
 }
 
@@ -607,8 +561,7 @@ test "a double whose own answer is within the largest result is told of its cage
   )
 
   with_tool(() => {
-    expect run_command("{options} --seed 1 --out out")
-      == CommandResult { stdout: "{lines}\nTo make the same puzzles again, use --seed 1.\n" }
+    expect run_command("{options} --seed 1 --out out") == success(lines)
   })
 }
 
@@ -738,13 +691,11 @@ test "07 is 7, and 1,500 is two numbers" with scenarios {
     Saved sheet-1.svg and key-1.svg, with 1 of your 2 facts.
     Couldn't be worked in:
       3 × 500 (needs a number that isn't in the square)
-    To make the same puzzles again, use --seed 1.
-
     """
 
   with_tool(() => {
     expect run_command("--facts 2x7,3x500 --numbers 0,2,07,1,500 --seed 1 --out out")
-      == CommandResult { stdout: printed }
+      == success(printed)
     expect numbers_on(1) == [0, 1, 2, 7, 500]
   })
 }
