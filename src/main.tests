@@ -92,6 +92,40 @@ test "a fact is listed only if no sheet has it" with scenarios {
   })
 }
 
+test "a fact that the numbers or the operations rule out is listed with its reason" with scenarios {
+  (options, lines) = each(
+    (
+      "--facts 6x,3x6,2x6 --up-to 3 --numbers 2,6,7 --title Sixes",
+      """
+        Saved sheet-1.svg and key-1.svg, with 1 of your 3 facts.
+        Couldn't be worked in:
+          6 × 1, 6 × 3 (needs a number that isn't in the square)
+        """,
+    ),
+    (
+      "--facts 6x6,0x6 --numbers 0,6",
+      """
+        Saved sheet-1.svg and key-1.svg, with 1 of your 2 facts.
+        Sheet 1 gives away 2 of its 4 cells.
+        Couldn't be worked in:
+          6 × 6 (a zero in the cage would give the answer away)
+        """,
+    ),
+    (
+      "--facts 9−6,9÷3,3*6 --numbers 3,6,9 --operations -,multiply",
+      """
+        Saved sheet-1.svg and key-1.svg, with 2 of your 3 facts.
+        Couldn't be worked in:
+          9 ÷ 3 (division isn't allowed)
+        """,
+    ),
+  )
+
+  with_tool(() => {
+    expect run_command("{options} --seed 1 --out out") == success(lines)
+  })
+}
+
 // Expects `--sheets all` to end at the first sheet by which every fact that can fit has been on
 // one, and to make the same pages as that count does. Returns the count.
 fn expect_all_sheets(request: Request, seed: Int) -> Size {
@@ -128,10 +162,18 @@ test "so they are under a largest result" (seed: u16, has_size: Bool) with scena
 }
 
 test "covering the facts may take more sheets than there are answers" with scenarios {
+  printed = """
+    Saved sheet-1.svg and key-1.svg, with 1 of your 3 facts.
+    Sheet 1 gives away 2 of its 4 cells.
+    Saved sheet-2.svg and key-2.svg, with 1 of your 3 facts.
+    Saved sheet-3.svg and key-3.svg, with 1 of your 3 facts.
+    Saved summary.svg. Together the sheets have 3 of your 3 facts.
+    These numbers have only 2 different answers, so answers repeat from sheet 3.
+    """
+
   with_tool(() => {
-    run = run_command("--facts 6x6,7x7,6x7 --numbers 6,7 --sheets all --seed 1 --out out")
-    expect run.stdout.count("Saved sheet-") == 3 and not run.stdout.contains("Couldn't")
-    expect run.stdout.contains("only 2 different answers, so answers repeat from sheet 3.")
+    expect run_command("--facts 6x6,7x7,6x7 --numbers 6,7 --sheets all --seed 1 --out out")
+      == success(printed)
   })
 }
 
@@ -471,6 +513,14 @@ test "a mistake about the size names it, and nothing is saved" with scenarios {
   })
 }
 
+test "a mistake about the size is reported before a lesson is refused for its facts"
+    with scenarios {
+  with_tool(() => {
+    refused = run_command("--facts 6x20 --numbers 1-3 --size 4 --seed 1 --out out")
+    expect refused.exit_code == 2 and refused.stdout == "" and refused.stderr.contains("--size")
+  })
+}
+
 test "a fact that needs a result above the largest is listed, unless another reason applies"
     with scenarios {
   (options, lines) = each(
@@ -518,6 +568,15 @@ test "a fact that needs a result above the largest is listed, unless another rea
         Saved summary.svg. Together the sheets have 1 of your 2 facts.
         Couldn't be worked in:
           9 + 12 (needs a result above 20)
+        """,
+    ),
+    (
+      "--facts 6+6,6+7 --numbers 0-20 --size 3 --sheets all --max-result 12",
+      """
+        Saved sheet-1.svg and key-1.svg, with 1 of your 2 facts.
+        Saved summary.svg. Together the sheets have 1 of your 2 facts.
+        Couldn't be worked in:
+          6 + 7 (needs a result above 12)
         """,
     ),
     (
@@ -739,10 +798,16 @@ test "a lesson in which no fact can fit is refused, and the disk is left alone" 
 }
 
 test "an option that's given twice is refused, so that neither value is lost" with scenarios {
-  options = "--facts 6x --numbers 3,4,6,7 --operations x --out out"
-  (name, value) = each(("--facts", "7x"), ("--numbers", "8,9"), ("--operations", "+"))
+  usual = "--facts 6x --numbers 3,4,6,7 --operations x --out out"
+  (options, name) = each(
+    ("{usual} --facts 7x", "--facts"),
+    ("{usual} --numbers 8,9", "--numbers"),
+    ("{usual} --operations +", "--operations"),
+    ("--facts 6x --facts 7x --size 5 --seed 1 --out out", "--facts"),
+  )
+
   with_tool(() => {
-    refused = run_command("{options} {name} {value}")
+    refused = run_command(options)
     expect refused.exit_code == 2 and refused.stderr.contains("{name} was given twice")
     expect refused.stdout == "" and read_file("out/sheet-1.svg") is none
   })
@@ -892,6 +957,15 @@ test "a folder in the summary's place is reported, and left alone" with scenario
     expect failed.exit_code == 1 and failed.stderr.contains("summary.svg")
     expect not failed.stdout.contains("summary")
       and read_file("out/summary.svg/in the way") == "mine"
+  })
+}
+
+test "a run that can't save its summary prints nothing after its sheets' lines" with scenarios {
+  with_tool(() => {
+    write_file("out/summary.svg/notes.txt", "mine")
+    failed = run_command("--facts 6x7,7x8 --numbers 6-9 --sheets all --seed 1 --out out")
+    expect failed.exit_code == 1 and failed.stderr.contains("summary")
+    expect failed.stdout == "Saved sheet-1.svg and key-1.svg, with 2 of your 2 facts.\n"
   })
 }
 
