@@ -6,66 +6,21 @@ import file_changes { SaveBatch, SaveOptions }
 import io
 import system
 import ./answer_key
-import ./arithmetic { MaxResult, Number, Operation, max_number }
+import ./arithmetic { Operation }
 import ./drawing { Heading }
 import ./facts { Fact }
 import ./handout
 import ./leftovers
-import ./lesson { ChoiceSize, Lesson, Pool }
+import ./lesson { Lesson }
 import ./maker { Effort, Maker }
 import ./notation { Mistake }
+import ./options { Options, Sheets, read_lesson }
 import ./puzzle { Numbers, Puzzle, Square, is_latin }
 import ./sheet { Sheet, suits }
 import ./summary
 import ./tally { Tally, cages_exercising, obstacles_are_real }
 
-type SheetCount = Int where it >= 1
-type TableEnd = Int where 1 <= it <= max_number
-
-// How many sheets to make. `all` is as many as it takes to cover the facts.
-type Sheets = all | exactly(SheetCount)
-
-Sheets is Shown {
-  fn text(self) -> Text {
-    if self is :exactly(count) { "{count}" } else { "all" }
-  }
-}
-
-Sheets is FromText {
-  misfit = "must be at least 1, or all"
-
-  fn read(text: Str) -> Sheets? {
-    if text == "all" { :all } else { :exactly(try SheetCount.of(try text.to_int())) }
-  }
-}
-
 data NothingFits { lesson: Lesson }
-
-// Makes arithmetic cage puzzles that practice the facts you name, each with a key, as SVG pages.
-data Options {
-  facts: Text,  // facts and whole tables to practice, such as 6x,7x8,15-9,42/6
-  // from 2 to 12 numbers to fill the square with, such as 3,4,6-8, or a pool for --size
-  numbers: Text?,
-  size: ChoiceSize?,  // choose this many numbers for each sheet, to cover the facts
-  out: cli.File,  // the folder to save the pages in
-  operations: cli.AnyText?,  // what cages may use, such as x,+ (default: what the facts use)
-  max_result: Text?,  // the largest result that a cage of two or three cells may have
-  up_to: TableEnd = 12,  // where a whole table ends
-  sheets: Sheets = :exactly(1),  // how many puzzles to make, or all to cover the facts
-  seed: Int?,  // make the same puzzles again, from the seed at the foot of a page
-  title: Text = "Arithmetic Cages",  // the heading of each page
-}
-
-Options is cli.Cli {
-  facts as "--facts LIST",
-  numbers as "--numbers LIST",
-  out as "--out FOLDER",
-  operations as "--operations LIST",
-  max_result as "--max-result N",
-  sheets as "--sheets N"
-}
-
-fn Options.has_summary(self) -> Bool { @size is not none or @sheets == :all }
 
 // Every sheet that's saved suits the lesson that was read from the command line.
 claim before save_pages(_, sheet, lesson, _) {
@@ -82,103 +37,6 @@ claim never uses files except [
   save_pages,
   save_summary,
 ]
-
-spec fn is_in_a_fact(number: Number, facts: [Fact]) -> Bool {
-  any fact in facts { fact.left == number or fact.right == number }
-}
-
-fn usual_pool(facts: [Fact], up_to: TableEnd) -> Pool {
-  claim every number: Number {
-    result.has(number) == (1 <= number <= up_to or is_in_a_fact(number, facts))
-  }
-
-  var numbers = Set<Number>()
-  for number in 1..=up_to { numbers.add(number) }
-  for at, fact in facts {
-    invariant every number: Number {
-      numbers.has(number) == (1 <= number <= up_to or is_in_a_fact(number, facts[..at]))
-    }
-
-    numbers.add(fact.left)
-    numbers.add(fact.right)
-  }
-
-  numbers.into_list().sorted()
-}
-
-fn read_pool(options: Options, facts: [Fact]) -> Pool {
-  claim if succeeds {
-    result
-      == if options.numbers is some(list) {
-        notation.read_pool(list)
-      } else {
-        usual_pool(facts, options.up_to)
-      }
-  }
-
-  size = options.size else {
-    list = options.numbers
-      else fail Mistake { message: "give --numbers, or --size to have them chosen" }
-    return notation.read_numbers(list)
-  }
-
-  pool: Pool = if options.numbers is some(list) {
-    notation.read_pool(list)
-  } else {
-    usual_pool(facts, options.up_to)
-  }
-
-  if pool.size < size {
-    fail Mistake {
-      message: "--size {size} needs at least {size} numbers to choose from, not {pool.size}",
-    }
-  }
-
-  pool
-}
-
-fn read_lesson(options: Options) -> Lesson {
-  claim if succeeds {
-    result.facts == notation.read_facts(options.facts, options.up_to)
-      and result.facts.all_distinct(fact => fact.key())
-      and result.numbers == read_pool(options, result.facts)
-      and result.size == options.size
-  }
-
-  claim if succeeds {
-    if options.max_result is some(text) {
-      result.max_result == notation.read_max_result(text)
-    } else {
-      result.max_result is none
-    }
-  }
-
-  claim if succeeds {
-    if options.operations is some(list) {
-      result.operations == notation.read_operations(list.text())
-    } else {
-      every operation: Operation {
-        result.operations.has(operation) == any fact in result.facts { fact.operation == operation }
-      }
-    }
-  }
-
-  facts = notation.read_facts(options.facts, options.up_to)
-  numbers = read_pool(options, facts)
-  operations = if options.operations is some(list) {
-    notation.read_operations(list.text())
-  } else {
-    Set.of(facts.map(fact => fact.operation)).into_list()
-  }
-
-  max_result: MaxResult? = if options.max_result is some(text) {
-    notation.read_max_result(text)
-  } else {
-    none
-  }
-
-  Lesson { facts, numbers, operations, size: options.size, max_result }
-}
 
 // Writes a page in full, but leaves the old one in its place until the batch ends. With `:writable`
 // or `:link`, the new page takes the old one's permissions now, so the old one may then be removed.
@@ -314,8 +172,8 @@ fn refuse_if_nothing_fits(lesson: Lesson) {
   fail NothingFits { lesson }
 }
 
-fn Sheets.needs_another(self, made: Size, lesson: Lesson, on_no_sheet: [Fact]) -> Bool {
-  match self {
+fn needs_another(sheets: Sheets, made: Size, lesson: Lesson, on_no_sheet: [Fact]) -> Bool {
+  match sheets {
     :all => on_no_sheet.any(fact => lesson.obstacle(fact) is none)
     :exactly(count) => made < count
   }
@@ -407,7 +265,7 @@ fn run(options: Options) {
   seed = options.seed else Random.below(1_000_000)
   var maker = Maker.new(lesson, seed, Effort.usual(lesson.side()))
   var on_no_sheet = copy lesson.facts, made: Size = 0, to_summarize = List<Sheet>()
-  while options.sheets.needs_another(made, lesson, on_no_sheet) {
+  while needs_another(options.sheets, made, lesson, on_no_sheet) {
     invariant on_no_sheet.all_distinct(fact => fact.key())
     invariant every fact: Fact {
       on_no_sheet.has(fact) == (lesson.facts.has(fact) and is_on_no_sheet(fact))
