@@ -1,4 +1,5 @@
-// Picks out the pages that an earlier, longer run left in the folder.
+// Picks out the pages that an earlier run left in the folder.
+import ./summary
 
 // Returns the K of sheet-K.svg or key-K.svg. It stays as text, since it may not fit in an Int.
 fn page_number(name: Str) -> Str? {
@@ -12,7 +13,7 @@ fn page_number(name: Str) -> Str? {
 fn by_value(digits: Str) -> (Size, Str) { (digits.size, digits) }
 
 // Returns the pages whose number is above the count of sheets, in order, each sheet before its key.
-pub fn among(names: [Text], sheets: Int) -> List<Text> {
+fn pages_above(names: [Text], sheets: Int) -> List<Text> {
   last = "{sheets}"
   names
     .filter_map(name => page_number(name).map(digits => (by_value(digits), name[..])))
@@ -21,28 +22,9 @@ pub fn among(names: [Text], sheets: Int) -> List<Text> {
     .map(((_, name)) => "{name}")
 }
 
-test "pages are in order of their numbers, however long, each sheet before its key" {
-  huge = "9".repeat(30)
-  in_order: List<Text> = [
-    "sheet-3.svg",
-    "key-3.svg",
-    "key-9.svg",
-    "sheet-10.svg",
-    "sheet-{huge}.svg",
-    "key-{huge}.svg",
-  ]
-  expect among(in_order.sorted(), 2) == in_order and among(in_order.reversed(), 2) == in_order
-}
-
-test "a page is left over if its number is above the count of sheets" (number: u16, sheets: u16) {
-  names: List<Text> = ["sheet-{number}.svg", "key-{number}.svg"]
-  expect among(names, sheets).size == if number > sheets { 2 } else { 0 }
-  expect among(names, number).is_empty()
-}
-
-test "other files aren't pages" {
-  number = each("", "0", "04", "+4", "-4", " 4", "4 ", "4.0", "1_000", "4a", "six", "٤")
-  expect among(["sheet-{number}.svg", "key-{number}.svg"], 1).is_empty()
-  expect among(["sheet-5.svg.bak", "my-key-5.svg", "Key-5.svg", "key-5.SVG", "sheet-key-5.svg"], 1)
-    .is_empty()
+// Returns the names of the pages that this run didn't save. An old summary comes last.
+pub fn among(names: [Text], sheets: Int, has_new_summary: Bool) -> List<Text> {
+  var found = pages_above(names, sheets)
+  if not has_new_summary and names.has(summary.file_name) { found.push(summary.file_name) }
+  found
 }

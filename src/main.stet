@@ -256,12 +256,7 @@ fn run(options: Options) {
     )
   }
 
-  names = io.list_names(path)
-  var left_over = leftovers.among(names, made)
-  if not options.has_summary() and names.has(summary.file_name) {
-    left_over.push(summary.file_name)
-  }
-
+  left_over = leftovers.among(io.list_names(path), made, options.has_summary())
   if not left_over.is_empty() {
     Console.print("Left from an earlier run: {left_over.join(", ")}.")
   }

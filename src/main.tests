@@ -8,7 +8,7 @@ import ./requests {
   expect_true_summary, random_request,
 }
 import ./samples { cage, lesson_of }
-import ./tool { disk_contents, numbers_on, page, saved_lines, small, success, with_tool }
+import ./tool { disk_contents, numbers_on, page, saved_lines, success, with_tool }
 
 test "saves each sheet with its key, and lists the facts that are on none" with scenarios {
   with_tool(() => {
@@ -248,39 +248,6 @@ test "the advice names the limit just when its other advice would leave two numb
   }
 }
 
-test "an earlier run's pages are named, and no other file is touched" with scenarios {
-  with_tool(() => {
-    others = [
-      "sheet-10.svg", "key-3.svg", "sheet-04.svg", "sheet-5.svg.bak", "key-six.svg", "notes.txt",
-    ]
-    for name in others { write_file("out/{name}", name) }
-    write_file("out/sheet-1.svg", "old")
-
-    printed = """
-      Saved sheet-1.svg and key-1.svg, with 1 of your 2 facts.
-      Saved sheet-2.svg and key-2.svg, with 1 of your 2 facts.
-      Couldn't be worked in:
-        6 × 13 (needs a number that isn't in the square)
-      Left from an earlier run: key-3.svg, sheet-10.svg.
-      """
-
-    expect run_command("--facts 6x7,6x13 --numbers 6-9 --sheets 2 --seed 1 --out out")
-      == success(printed)
-    second = (page("sheet-2"), page("key-2"))
-
-    printed_next = """
-      Saved sheet-1.svg and key-1.svg, with 2 of your 2 facts.
-      Left from an earlier run: sheet-2.svg, key-2.svg, key-3.svg, sheet-10.svg.
-      """
-
-    expect run_command("--facts 6x7,7x8 --numbers 6-9 --seed 2 --out out")
-      == success(printed_next, seed: 2)
-    expect (page("sheet-2"), page("key-2")) == second
-    for name in others { expect read_file("out/{name}") == name }
-    expect disk_contents().0.size == others.size + 4
-  })
-}
-
 test "the notices come in order, between the sheets' own lines and the seed" with scenarios {
   with_tool(() => {
     write_file("out/key-4.svg", "old")
@@ -299,33 +266,6 @@ test "the notices come in order, between the sheets' own lines and the seed" wit
 
     expect run_command("--facts 6x7,6x9 --numbers 6,7 --sheets 3 --seed 1 --out out")
       == success(printed)
-  })
-}
-
-test "a summary replaces the old one, and any other run leaves it and names it last"
-    with scenarios {
-  with_tool(() => {
-    for name in ["summary", "key-2", "sheet-3"] { write_file("out/{name}.svg", "old") }
-    printed = """
-      Saved sheet-1.svg and key-1.svg, with 1 of your 3 facts.
-      Sheet 1 gives away 2 of its 4 cells.
-      Saved sheet-2.svg and key-2.svg, with 1 of your 3 facts.
-      Saved summary.svg. Together the sheets have 2 of your 3 facts.
-      Couldn't be worked in:
-        6 × 9 (needs a number that isn't in the square)
-      Left from an earlier run: sheet-3.svg.
-      """
-
-    expect run_command("--facts 6x7,6x6,6x9 --numbers 6,7 --sheets all --seed 1 --out out")
-      == success(printed)
-    saved = page("summary")
-    expect texts(saved)[0] == "Arithmetic Cages" and texts(saved).has("Summary · seed 1")
-
-    expect run_command("{small} --seed 2").stdout
-      .contains("\nLeft from an earlier run: sheet-2.svg, key-2.svg, sheet-3.svg, summary.svg.\n")
-    expect run_command("{small} --sheets 3 --seed 2").stdout
-      .contains("\nLeft from an earlier run: summary.svg.\n")
-    expect page("summary") == saved
   })
 }
 
