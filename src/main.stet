@@ -4,7 +4,6 @@
 import cli
 import io
 import system
-import ./arithmetic { Operation }
 import ./drawing { Heading }
 import ./facts { Fact }
 import ./leftovers
@@ -12,10 +11,10 @@ import ./lesson { Lesson }
 import ./maker { Effort, Maker }
 import ./notation { Mistake }
 import ./options { Options, Sheets, read_lesson }
-import ./puzzle { Numbers, Puzzle, Square, is_latin }
+import ./puzzle { Numbers, Square, is_latin }
+import ./report
 import ./saving { save_pages, save_summary }
 import ./sheet { Sheet, suits }
-import ./summary
 import ./tally { Tally, cages_exercising, obstacles_are_real }
 
 data NothingFits { lesson: Lesson }
@@ -59,39 +58,6 @@ spec fn are_the_saved_sheets(sheets: [Sheet]) -> Bool {
     and every save_pages(_, sheet, _, heading) returned _ {
       1 <= heading.sheet <= sheets.size and sheets[heading.sheet - 1] == sheet
     }
-}
-
-// Returns an indented line for each reason that some of these facts are left out for.
-fn reasons(lesson: Lesson, left_out: [Fact]) -> Text {
-  lesson.by_obstacle(left_out)
-    .map((obstacle, facts) => "  {facts.map(fact => "{fact}").join(", ")} ({obstacle})")
-    .join("\n")
-}
-
-fn print_left_out(lesson: Lesson, left_out: [Fact]) {
-  if not left_out.is_empty() {
-    Console.print("Couldn't be worked in:\n{reasons(lesson, left_out)}")
-  }
-}
-
-table giveaway_advice(can_add_or_multiply: Bool, is_limit_enough: Bool) -> Str {
-  true  | true  => ""
-  true  | false => " Try a higher --max-result."
-  false | true  => " Try allowing + or x."
-  false | false => " Try allowing + or x, and a higher --max-result."
-}
-
-fn giveaway_warning(puzzle: Puzzle, lesson: Lesson, number: Int) -> Text? {
-  if not puzzle.gives_much_away() { return none }
-
-  (given, cells) = (puzzle.given_count(), puzzle.side() * puzzle.side())
-  can_add_or_multiply = lesson.operations.has(:add) or lesson.operations.has(:multiply)
-
-  // Once + or x is allowed, only the limit can keep two numbers from being a cage.
-  suggested: List<Operation> = if can_add_or_multiply { [] } else { [:add, :multiply] }
-  advised = Lesson { ..lesson, operations: lesson.operations + suggested }
-  advice = giveaway_advice(can_add_or_multiply, advised.pairs_all(puzzle.numbers))
-  "Sheet {number} gives away {given} of its {cells} cells.{advice}"
 }
 
 spec fn is_useless(lesson: Lesson) -> Bool {
@@ -165,7 +131,7 @@ fn run(options: Options) {
     if options.sheets == :all { lacks_a_fact(lesson) }
   }
 
-  claim before print_left_out(lesson, _) {
+  claim before report.print_left_out(lesson, _) {
     if options.sheets == :all { not lacks_a_fact(lesson) }
   }
 
@@ -190,9 +156,9 @@ fn run(options: Options) {
   }
 
   // After the last sheet, it lists just the requested facts that are on no sheet, each once.
-  claim if succeeds { print_left_out called }
-  claim before save_pages(_, _, _, _) { print_left_out never called }
-  claim before print_left_out(lesson, listed) {
+  claim if succeeds { report.print_left_out called }
+  claim before save_pages(_, _, _, _) { report.print_left_out never called }
+  claim before report.print_left_out(lesson, listed) {
     read_lesson(options) returned lesson
       and listed.all_distinct(fact => fact.key())
       and every fact: Fact {
@@ -234,34 +200,18 @@ fn run(options: Options) {
 
     tally = Tally.of(sheet, lesson.facts)
     on_no_sheet.retain(fact => tally.left_out.has(fact))
-    Console.print(
-      "Saved sheet-{made}.svg and key-{made}.svg, with {tally.requested.size} of your {lesson.facts.size} facts."
-    )
-
-    if giveaway_warning(sheet.puzzle, lesson, made) is some(line) { Console.print(line) }
+    report.print_sheet(sheet.puzzle, tally, lesson, made)
   }
 
   if options.has_summary() {
     save_summary(folder, to_summarize, lesson, options.title, seed)
-    covered = lesson.facts.size - on_no_sheet.size
-    Console.print(
-      "Saved {summary.file_name}. Together the sheets have {covered} of your {lesson.facts.size} facts."
-    )
+    report.print_summary(lesson, on_no_sheet)
   }
 
-  print_left_out(lesson, on_no_sheet)
-  if maker.square_count is some(count) and count < made {
-    Console.print(
-      "These numbers have only {count} different answers, so answers repeat from sheet {count + 1}."
-    )
-  }
-
-  left_over = leftovers.among(io.list_names(path), made, options.has_summary())
-  if not left_over.is_empty() {
-    Console.print("Left from an earlier run: {left_over.join(", ")}.")
-  }
-
-  Console.print("To make the same puzzles again, use --seed {seed}.")
+  report.print_left_out(lesson, on_no_sheet)
+  report.print_repeats(maker.square_count, made)
+  report.print_leftovers(leftovers.among(io.list_names(path), made, options.has_summary()))
+  report.print_seed(seed)
 }
 
 fn main() -> u8 {
@@ -270,7 +220,7 @@ fn main() -> u8 {
     return match e {
       Mistake(mistake) => io.report(2, "cages: {system.unquoted_line(mistake.message)}")
       NothingFits { lesson } => {
-        io.print_error("cages: none of your facts can fit:\n{reasons(lesson, lesson.facts)}")
+        report.print_refusal(lesson)
         2
       }
       io.Error(error) => io.report(1, "cages: {error}")
