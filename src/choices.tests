@@ -35,7 +35,7 @@ test "the 6 and 7 times tables take at most five sheets of five" with scenarios 
   })
 }
 
-test "so does dividing by 7, and no sheet gives much away" with scenarios {
+test "dividing by 7 takes at most five sheets of five, and none gives much away" with scenarios {
   with_tool(() => {
     printed =
       run_command("--facts 7/ --size 5 --sheets all --seed {each(1, 2, 3)} --out out").stdout
@@ -93,7 +93,7 @@ test "a class set of three numbers gives much away only once every better choice
   })
 }
 
-test "so does a class set for two facts" with scenarios {
+test "a class set of three numbers for two facts of division gives little away" with scenarios {
   set_time_limit(120s)
   with_tool(() => {
     printed = run_command("--facts 63/9,56/8 --size 3 --sheets 30 --seed 1 --out out").stdout

@@ -10,7 +10,7 @@ test "a group has the numbers that hold the most facts" {
   expect group_for("6x7,8x9,4x12", 5) == [6, 7, 8, 9]
 }
 
-test "it leaves the places that no fact needs" {
+test "a group leaves the places that no fact needs" {
   expect group_for("7x8", 12) == [7, 8] and group_for("6x6", 3) == [6]
 }
 
@@ -20,7 +20,7 @@ test "a number has only so many cells, however many facts it's in" {
   expect group_for("6x,6+,7x", 5).has(7)
 }
 
-test "the smaller groups follow, down to one fact" {
+test "smaller groups follow the best one, down to one fact" {
   expect groups(read_facts("7/", 12)[1..], 4) == [[14, 7, 21, 28], [14, 7, 21], [14, 7]]
 }
 

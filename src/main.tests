@@ -61,19 +61,22 @@ test "the keys and the printed report are true of the sheets that a pupil gets" 
   with_tool(() => expect_fair_run(random_request(seed), 1 + seed % 3, seed))
 }
 
-test "that holds when the numbers are chosen from a pool" (seed: u16) with scenarios {
+test "the keys and the report are true when the numbers are chosen from a pool" (seed: u16)
+    with scenarios {
   set_time_limit(120s)
   with_tool(() => expect_fair_run(random_request(seed, has_size: true), 1 + seed % 3, seed))
 }
 
-test "that holds under a largest result, and no cage is above it" (seed: u16, has_size: Bool)
-    with scenarios {
+test "the keys and the report are true under a largest result, and no cage is above it" (
+  seed: u16,
+  has_size: Bool,
+) with scenarios {
   set_time_limit(120s)
   request = random_request(seed, has_size).with_random_limit(seed)
   with_tool(() => expect_fair_run(request, 1 + seed % 3, seed))
 }
 
-test "that holds for each operation by itself" with scenarios {
+test "the keys and the report are true for each operation by itself" with scenarios {
   operation = each(Operation.all)
   fact = Problem { left: 6, operation, right: 3 }
   request = Request { facts: [fact], numbers: [0, 3, 6, 12], operations: [operation] }
@@ -109,7 +112,10 @@ test "all the sheets are just enough to cover the facts" (seed: u16, has_size: B
   })
 }
 
-test "so they are under a largest result" (seed: u16, has_size: Bool) with scenarios {
+test "all the sheets are just enough to cover the facts under a largest result" (
+  seed: u16,
+  has_size: Bool,
+) with scenarios {
   set_time_limit(120s)
   request = random_request(seed, has_size).with_random_limit(seed).with_fitting_fact()
   with_tool(() => { _ = expect_all_sheets(request, seed) })

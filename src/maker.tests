@@ -139,7 +139,7 @@ test "the squares with no room for a cage are used too, but last" {
   }
 }
 
-test "so are those in which every cage would be above the largest result" {
+test "the squares in which every cage would be above the largest result are used last" {
   set_time_limit(120s)
   sheets = expect_every_square_first(lesson_of("4x5", "4,5,7,8", "x", max_result: 20), 1)
   for at, sheet in sheets {
@@ -147,7 +147,7 @@ test "so are those in which every cage would be above the largest result" {
   }
 }
 
-test "with a size, that's every square of every choice that can hold a fact" {
+test "with a size, every square of every choice that can hold a fact is used before any repeats" {
   (facts, numbers, choices) = each(
     ("6x7", "0-7", 6),
     ("6x6", "0,5,6,7", 3),
@@ -205,7 +205,7 @@ test "the facts that fit under a largest result are covered, and no cage is abov
   expect largest_result(sheets) == limit
 }
 
-test "so are doubles, when the numbers that they share a sheet with are too large for them" {
+test "doubles are covered within a largest result, though the other facts' numbers are too large" {
   (facts, limit) = each(("7x", 84), ("6x6,7x7,8x8,9x9,6x7", 81), ("6+6,5+7,4+8", 12))
   sheets = covering_sheets(lesson_of(facts, "0-12", "+,x", each(3, 4), limit), 1)
   expect largest_result(sheets) is some(largest) and largest <= limit

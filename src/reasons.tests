@@ -173,7 +173,8 @@ test "a double whose own answer is within the largest result is told of its cage
   })
 }
 
-test "so it is on a key, on the summary and in a refusal" with scenarios {
+test "a double's cage of three is its reason on a key, on the summary and in a refusal"
+    with scenarios {
   line = "5 + 5 (a double needs a cage of three, which would be above 10)"
   options = "--size 5 --sheets all --max-result 10 --seed 1 --out out"
   with_tool(() => {

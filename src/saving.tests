@@ -132,7 +132,8 @@ test "a summary that can't be written leaves the old one as it was" with scenari
   expect outcomes == Set.of([(false, false), (true, false), (true, true)])
 }
 
-test "so does a run that stops early, after it has saved a sheet" with scenarios {
+test "a run that stops early, after it has saved a sheet, leaves the old summary as it was"
+    with scenarios {
   with_tool(() => {
     write_file("out/summary.svg", "old")
     write_file("out/sheet-2.svg/in the way", "mine")
@@ -176,7 +177,8 @@ test "a failing disk never leaves an old key beside a new sheet" with scenarios 
   }
 }
 
-test "nor does one failed change, whichever it is" with scenarios {
+test "one failed change, whichever it is, never leaves a key beside the wrong sheet"
+    with scenarios {
   var outcomes = Set<(Bool, Bool)>()
   for healthy_changes in 0..20 {
     with_tool(() => {
@@ -197,7 +199,7 @@ test "two runs at once don't mix a sheet of one with a key of the other" with sc
   with_tool(() => check_concurrent("{small} --seed 1", "{small} --seed 2"))
 }
 
-test "nor a summary of one with the sheets of the other" with scenarios {
+test "two runs at once don't mix a summary of one with the sheets of the other" with scenarios {
   options = "--facts 6x7,6x6 --numbers 6,7 --sheets all --out out"
   with_tool(() => check_concurrent("{options} --seed 1", "{options} --seed 2"))
 }
