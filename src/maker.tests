@@ -8,6 +8,30 @@ fn sheets_for(lesson: Lesson, count: Size, seed: Int) -> List<Sheet> {
   List.filled_by(count, _ => maker.next_sheet())
 }
 
+// A maker, with the facts that can fit but are on none of its sheets yet.
+type Run { maker: Maker, lacking: List<Fact> }
+
+fn Run.new(lesson: Lesson, seed: Int, effort: Effort) -> Run {
+  lacking = lesson.facts.filter(fact => lesson.obstacle(fact) is none)
+  Run { maker: Maker.new(lesson, seed, effort), lacking }
+}
+
+// Expects the sheet to bring in a fact that's lacking, if any is.
+fn Run.next_sheet(edit self) -> Sheet {
+  sheet = @maker.next_sheet()
+  tally = Tally.of(sheet, @lacking)
+  expect @lacking.is_empty() or not tally.requested.is_empty()
+  @lacking = tally.left_out
+  sheet
+}
+
+// Returns sheets until every fact that can fit has been on one.
+fn covering_sheets(lesson: Lesson, seed: Int, effort: Effort? = none) -> List<Sheet> {
+  var run = Run.new(lesson, seed, effort else Effort.usual(lesson.side())), sheets = List<Sheet>()
+  while not run.lacking.is_empty() { sheets.push(run.next_sheet()) }
+  sheets
+}
+
 // Numbers this small often share sums and products, which is what makes a second solution.
 type Small = Int where 0 <= it <= 12
 
@@ -75,13 +99,7 @@ test "each sheet brings in a new fact, until none is left for want of room" (
   var rng = random.new(seed)
   lesson = crowded_lesson(edit rng)
   effort = if is_hasty { Effort { squares: 1, steps_per_cell: 2 } } else { Effort.usual(4) }
-  var maker = Maker.new(lesson, seed, effort)
-  var lacking = lesson.facts.filter(fact => lesson.obstacle(fact) is none)
-  while not lacking.is_empty() {
-    tally = Tally.of(maker.next_sheet(), lacking)
-    expect not tally.requested.is_empty()
-    lacking = tally.left_out
-  }
+  _ = covering_sheets(lesson, seed, effort)
 }
 
 test "a set of sheets has different answers, and its seed makes it again" {
@@ -104,21 +122,15 @@ test "thirty sheets of four numbers have thirty answers" {
 // Makes a sheet for each square and one more, and returns all but that last one.
 fn expect_every_square_first(lesson: Lesson, seed: Int, choices: Int = 1) -> List<Sheet> {
   count = choices * [2, 12, 576][lesson.side() - 2]
-  var maker = Maker.new(lesson, seed, hasty)
-  var lacking = lesson.facts.filter(fact => lesson.obstacle(fact) is none)
-  var sheets = List<Sheet>()
+  var run = Run.new(lesson, seed, hasty), sheets = List<Sheet>()
   for _ in 0..count {
-    expect maker.square_count is none
-    sheet = maker.next_sheet()
-    tally = Tally.of(sheet, lacking)
-    expect lacking.is_empty() or not tally.requested.is_empty()
-    lacking = tally.left_out
-    sheets.push(sheet)
+    expect run.maker.square_count is none
+    sheets.push(run.next_sheet())
   }
 
   expect Set.of(sheets.map(sheet => sheet.answer)).size == count
-  expect maker.next_sheet().puzzle.cages.any(cage => cage.cells.size > 1)
-  expect maker.square_count == count
+  expect run.next_sheet().puzzle.cages.any(cage => cage.cells.size > 1)
+  expect run.maker.square_count == count
   sheets
 }
 
@@ -175,21 +187,6 @@ test "the squares with no room for a cage wait for those of the other choices" {
   for at, sheet in sheets {
     expect sheet.puzzle.cages.any(cage => cage.cells.size > 1) == (at < 3 * 544)
   }
-}
-
-// Returns sheets until every fact that can fit has been on one.
-fn covering_sheets(lesson: Lesson, seed: Int) -> List<Sheet> {
-  var maker = Maker.new(lesson, seed, Effort.usual(lesson.side()))
-  var lacking = lesson.facts.filter(fact => lesson.obstacle(fact) is none), sheets = List<Sheet>()
-  while not lacking.is_empty() {
-    sheet = maker.next_sheet()
-    tally = Tally.of(sheet, lacking)
-    expect not tally.requested.is_empty()
-    lacking = tally.left_out
-    sheets.push(sheet)
-  }
-
-  sheets
 }
 
 fn largest_result(sheets: [Sheet]) -> Int? {
@@ -277,16 +274,13 @@ test "a sheet of three gives much away only if no unused answer would do better 
   set_time_limit(120s)
   var rng = random.new(seed)
   lesson = sparse_lesson(edit rng)
-  var maker =
-    Maker.new(lesson, seed, Effort { squares: 1, steps_per_cell: if is_hasty { 1 } else { 20 } })
-  var lacking = lesson.facts.filter(fact => lesson.obstacle(fact) is none), used = Set<Square>()
+  effort = Effort { squares: 1, steps_per_cell: if is_hasty { 1 } else { 20 } }
+  var run = Run.new(lesson, seed, effort), used = Set<Square>()
   for _ in 0..30 {
-    sheet = maker.next_sheet()
-
     // Until every fact has had a turn, a sheet is for those that haven't.
-    aims = Tally.of(sheet, if lacking.is_empty() { lesson.facts } else { lacking }).requested
-    expect lacking.is_empty() or not aims.is_empty()
-    for fact in aims.map(line => line.fact) {
+    wanted = if run.lacking.is_empty() { copy lesson.facts } else { copy run.lacking }
+    sheet = run.next_sheet()
+    for fact in Tally.of(sheet, wanted).requested.map(line => line.fact) {
       if fact.left == fact.right or sheet.puzzle.given_count() <= 3 { continue }
       for third in lesson.numbers.filter(number => not fact.numbers().has(number)) {
         answers = model.all_solutions(Puzzle { numbers: [fact.left, fact.right, third], cages: [] })
@@ -294,7 +288,6 @@ test "a sheet of three gives much away only if no unused answer would do better 
       }
     }
 
-    lacking = Tally.of(sheet, lacking).left_out
     used.add(sheet.answer)
   }
 }
