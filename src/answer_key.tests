@@ -2,8 +2,8 @@ import ./arithmetic { Number, Operation }
 import ./handout
 import ./maker { Effort, Maker }
 import ./pictures { attribute, grid_of, texts, writings }
-import ./puzzle { Cage }
-import ./reading { answer_on, cages_on, puzzle_on }
+import ./puzzle { Cage, Cell }
+import ./reading { answer_on, cages_on, puzzle_on, shaded_on }
 import ./requests { Problem, Request, expect_clear_layout, expect_true_key }
 import ./samples { lesson_of, small_answer, small_lesson, small_sheet }
 
@@ -42,9 +42,8 @@ test "the key says so when nothing was left out" {
 }
 
 test "just the cages of requested facts are shaded" {
-  (_, some(rest)) = key_for(small_lesson("7x2")).cut_text("class='shaded'") else panic("no shading")
-  boxes = rest.cut_text("</g>").0.split('\n').filter(line => line.contains("<rect"))
-  expect boxes.map(box => (attribute(box, "x"), attribute(box, "y"))) == [(0, 100), (0, 200)]
+  expect shaded_on(key_for(small_lesson("7x2")))
+    == [Cell { row: 1, column: 0 }, Cell { row: 2, column: 0 }]
 }
 
 test "there's a mark for each cage, and every fifth crosses the others" {

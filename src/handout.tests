@@ -1,6 +1,7 @@
 import ./maker { Effort, Maker }
-import ./pictures { attribute, grid_of, texts, writings }
-import ./puzzle { Cell, all_cells }
+import ./pictures { grid_of, texts, writings }
+import ./puzzle { all_cells }
+import ./reading { walls_in }
 import ./samples { cage, lesson_of, small_puzzle }
 
 fn heading(title: Str = "Week 3") -> Heading { Heading { title, sheet: 2, seed: 99 } }
@@ -27,14 +28,6 @@ test "a cage of one cell is explained" {
   expect instructions(puzzle)[2..] == ["A cage of one cell shows its own number."]
 }
 
-// Whether a wall is drawn between a cell and the one to its right or below it.
-fn has_wall(grid: Str, cell: Cell, next: Cell) -> Bool {
-  grid.split('\n').filter(line => line.contains("class='wall'")).any(line => {
-    ["x1", "y1", "x2", "y2"].map(name => attribute(line, name))
-      == [next.column, next.row, cell.column + 1, cell.row + 1].map(at => at * 100)
-  })
-}
-
 test "walls part the cages, and each cage has its label inside it" (seed: u8) {
   var maker = Maker.new(lesson_of("6x", "2,3,6,12", "x,+,-,/"), seed, Effort {
     squares: 1,
@@ -44,13 +37,14 @@ test "walls part the cages, and each cage has its label inside it" (seed: u8) {
   puzzle = maker.next_sheet().puzzle
   svg = draw(puzzle, heading())
   grid = grid_of(svg)
+  walls = walls_in(grid)
 
   for cell in all_cells(4) {
     for next in all_cells(4) {
       if not cell.touches(next) or next.row + next.column < cell.row + cell.column { continue }
       is_same_cage =
         puzzle.cages.any(each_cage => each_cage.cells.has(cell) and each_cage.cells.has(next))
-      expect has_wall(grid, cell, next) == not is_same_cage
+      expect walls.has((cell, next)) == not is_same_cage
     }
   }
 

@@ -25,7 +25,7 @@ fn listed_numbers(svg: Str) -> Numbers {
 }
 
 // Returns each wall as the two cells that it parts, in reading order.
-fn walls_in(grid: Str) -> List<(Cell, Cell)> {
+pub fn walls_in(grid: Str) -> List<(Cell, Cell)> {
   grid.split('\n').filter(line => line.starts_with("<line ")).map(line => {
     (x, y) = (attribute(line, "x1"), attribute(line, "y1"))
     match (attribute(line, "x2") - x, attribute(line, "y2") - y) {
@@ -110,10 +110,14 @@ pub fn answer_on(key: Str) -> Square {
   Square { rows }
 }
 
-pub fn shaded_on(svg: Str) -> Set<Cell> {
+pub fn shaded_on(svg: Str) -> List<Cell> {
   (_, some(rest)) = svg.cut_text("class='shaded'") else panic("the grid has no shading")
   boxes = rest.cut_text("</g>").0.split('\n').filter(line => line.starts_with("<rect "))
-  Set.of(boxes.map(box => cell_at(attribute(box, "x"), attribute(box, "y"))))
+  boxes.map(box => {
+    (x, y) = (attribute(box, "x"), attribute(box, "y"))
+    if x % 100 != 0 or y % 100 != 0 { panic("not a cell: {box}") }
+    cell_at(x, y)
+  })
 }
 
 // Returns what's drawn between one of a page's headings and the next, or the footer. It's "" if

@@ -247,7 +247,7 @@ pub fn expect_true_key(request: Request, key: Str) {
   answer = answer_on(key)
   wanted =
     cages_on(key).filter(cage => problem_in(cage, answer) is some(fact) and request.has(fact))
-  expect shaded_on(key) == Set.of(wanted.flat_map(cage => copy cage.cells))
+  expect Set.of(shaded_on(key)) == Set.of(wanted.flat_map(cage => copy cage.cells))
 }
 
 // Expects the summary to give each key's numbers, and to name a sheet beside a fact exactly when

@@ -29,6 +29,20 @@ pub fn small_sheet() -> Sheet {
   Sheet.of(small_puzzle(), [:multiply, :subtract]) else panic("the sample is a good puzzle")
 }
 
+// Has 6 × 7 twice, and 6 ÷ 2.
+pub fn other_sheet() -> Sheet {
+  cages = [
+    cage(:multiply, 42, [(0, 0), (0, 1)]),
+    cage(:multiply, 42, [(1, 1), (1, 2)]),
+    cage(none, 2, [(0, 2)]),
+    cage(none, 2, [(1, 0)]),
+    cage(none, 7, [(2, 0)]),
+    cage(:divide, 3, [(2, 1), (2, 2)]),
+  ]
+
+  Sheet.of(Puzzle { numbers: [2, 6, 7], cages }, [:multiply, :divide]) else panic("no sheet")
+}
+
 pub fn lesson_of(
   facts: Str,
   numbers: Str,

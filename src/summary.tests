@@ -1,21 +1,6 @@
 import ./pictures { texts, view_box, writings }
-import ./puzzle { Puzzle }
 import ./reading { summary_on }
-import ./samples { cage, small_lesson, small_sheet }
-
-// Has 6 × 7 and 6 ÷ 2.
-fn other_sheet() -> Sheet {
-  cages = [
-    cage(:multiply, 42, [(0, 0), (0, 1)]),
-    cage(:multiply, 42, [(1, 1), (1, 2)]),
-    cage(none, 2, [(0, 2)]),
-    cage(none, 2, [(1, 0)]),
-    cage(none, 7, [(2, 0)]),
-    cage(:divide, 3, [(2, 1), (2, 2)]),
-  ]
-
-  Sheet.of(Puzzle { numbers: [2, 6, 7], cages }, [:multiply, :divide]) else panic("no sheet")
-}
+import ./samples { other_sheet, small_lesson, small_sheet }
 
 test "the summary lists the numbers, then the facts in the teacher's order, then the rest" {
   sheets = [small_sheet(), other_sheet(), small_sheet()]
