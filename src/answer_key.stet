@@ -1,9 +1,9 @@
 // Draws the teacher's page: the solved square, the tally, and the facts that were left out.
 import markup { Html }
 import ./drawing {
-  Flow, Heading, bold, inner_width, margin, page_height, plain, stroke, text_width,
+  Flow, Heading, footer_height, inner_width, margin, page_height, plain, stroke, text_width,
 }
-import ./facts { Fact }
+import ./fact_lists { add_left_out, equation, font_size }
 import ./grid
 import ./lesson { Lesson }
 import ./sheet { Sheet }
@@ -12,9 +12,7 @@ import ./tally { Line, Tally, fact_of }
 const grid_top = 96
 const largest_cell = 100
 const smallest_cell = 30
-pub const font_size = 14
 const line_height = 22
-pub const footer_height = 40
 
 // Tally marks come in bundles of five, the last of which crosses the others.
 const mark_width = 5
@@ -32,13 +30,6 @@ fn tally_marks(count: Size, x: Int, y: Int) -> List<Html> {
   })
 }
 
-pub fn equation(fact: Fact) -> Text { "{fact} = {fact.answer()}" }
-
-pub fn add_heading(edit flow: Flow, text: Str) {
-  flow.bottom += 36
-  flow.parts.push(bold(text, margin, flow.bottom, 16))
-}
-
 // Sets the lines in as many columns as fit, to be read downward.
 fn add_tally(edit flow: Flow, heading: Str, lines: [Line]) {
   widest = lines.map(line => text_width(equation(line.fact), font_size)).max() else return
@@ -48,7 +39,7 @@ fn add_tally(edit flow: Flow, heading: Str, lines: [Line]) {
   columns = inner_width / column_width
   rows = lines.size.ceil_div(columns)
 
-  add_heading(edit flow, heading)
+  flow.add_heading(heading)
   for at, line in lines {
     x = margin + at / rows * (inner_width / columns)
     y = flow.bottom + (at % rows + 1) * line_height
@@ -60,22 +51,13 @@ fn add_tally(edit flow: Flow, heading: Str, lines: [Line]) {
   flow.bottom += rows * line_height
 }
 
-pub fn add_left_out(edit flow: Flow, lesson: Lesson, left_out: [Fact]) {
-  add_heading(edit flow, "Couldn't be worked in")
-  for obstacle, facts in lesson.by_obstacle(left_out) {
-    unbroken = facts.map(fact => "{fact}".replace(" ", "\u{a0}"))
-    flow.add_paragraph("{unbroken.join(", ")} ({obstacle})", font_size)
-    flow.bottom += 6
-  }
-}
-
 // Lays out all that goes below the grid, starting from a height of 0.
 fn lists(tally: Tally, lesson: Lesson) -> Flow {
   var flow = Flow { bottom: 0 }
   add_tally(edit flow, "Cages for each fact that you asked for (shaded)", tally.requested)
   add_tally(edit flow, "Cages for other facts", tally.others)
   if tally.left_out.is_empty() {
-    add_heading(edit flow, "Every fact that you asked for is on this sheet.")
+    flow.add_heading("Every fact that you asked for is on this sheet.")
   } else {
     add_left_out(edit flow, lesson, tally.left_out)
   }

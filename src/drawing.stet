@@ -8,6 +8,9 @@ pub const page_height = 1000
 pub const margin = 24
 pub const inner_width = page_width - 2 * margin
 
+// Every page leaves this much room at the bottom for its footer.
+pub const footer_height = 40
+
 // What a page is called, and where it came from.
 pub data Heading { title: Text, sheet: Int, seed: Int }
 
@@ -51,6 +54,11 @@ pub fn stroke(x1: Int, y1: Int, x2: Int, y2: Int) -> Html {
 
 // Text that flows down a page. `bottom` is the baseline of its last line.
 pub type Flow { pub parts: List<Html> = [], pub bottom: Int }
+
+pub fn Flow.add_heading(edit self, text: Str) {
+  @bottom += 36
+  @parts.push(bold(text, margin, @bottom, 16))
+}
 
 pub fn Flow.add_paragraph(edit self, text: Str, size: Int) {
   for row in wrapping.at_spaces(text, F64(inner_width), word => F64(text_width(word, size))) {

@@ -1,5 +1,5 @@
 // Draws the page that a pupil gets. It's given only the puzzle, so it can't give the answer away.
-import ./drawing { Flow, Heading, inner_width, margin, page_height, plain, stroke }
+import ./drawing { Flow, Heading, footer_height, inner_width, margin, page_height, plain, stroke }
 import ./grid
 import ./puzzle { Puzzle }
 
@@ -36,7 +36,7 @@ pub fn draw(puzzle: Puzzle, heading: Heading) -> Text {
   for rule in instructions(puzzle) { flow.add_paragraph(rule, 16) }
 
   top = flow.bottom + 28
-  size = min(puzzle.side() * largest_cell, min(inner_width, page_height - 40 - top))
+  size = min(puzzle.side() * largest_cell, min(inner_width, page_height - footer_height - top))
   flow.parts.push(grid.draw(puzzle, top, size))
   drawing.page(heading.title, "Sheet {heading.sheet}", heading.seed, page_height, flow.parts)
 }

@@ -1,6 +1,6 @@
 // Draws the page that says which sheet has which numbers, and which of the facts.
-import ./drawing { Flow, margin, page_height, plain }
-import ./answer_key { add_heading, add_left_out, equation, font_size, footer_height }
+import ./drawing { Flow, footer_height, margin, page_height, plain }
+import ./fact_lists { add_left_out, equation, font_size }
 import ./facts { Fact }
 import ./lesson { Lesson }
 import ./sheet { Sheet }
@@ -13,12 +13,12 @@ fn listed(numbers: [Int]) -> Text { numbers.map(number => "{number}").join(", ")
 // `sheets` are a whole run's, in order. Long lists lengthen the page.
 pub fn draw(sheets: [Sheet], lesson: Lesson, title: Str, seed: Int) -> Text {
   var flow = Flow { parts: [plain("Summary", margin, 76, 18)], bottom: 76 }
-  add_heading(edit flow, "The numbers on each sheet")
+  flow.add_heading("The numbers on each sheet")
   for at, sheet in sheets {
     flow.add_paragraph("Sheet {at + 1}: {listed(sheet.puzzle.numbers)}", font_size)
   }
 
-  add_heading(edit flow, "The facts that you asked for")
+  flow.add_heading("The facts that you asked for")
   var on_no_sheet = List<Fact>()
   for fact in lesson.facts {
     places = sheets_with(sheets, fact)
