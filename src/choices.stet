@@ -85,7 +85,7 @@ fn completed(
 
 // Whether no choice that could hold the fact has a wanted square.
 spec fn is_spent(fact: Fact, lesson: Lesson, size: Size, is_wanted: fn(Square) -> Bool) -> Bool {
-  size < 2 or lesson.obstacle(fact) is not none or every numbers: Numbers {
+  size < 2 or not lesson.can_fit(fact) or every numbers: Numbers {
     every square: Square {
       if numbers.size == size
           and extends(numbers, [fact.left, fact.right], lesson.numbers)
@@ -147,7 +147,7 @@ fn first_choice(
 
   spares = in_order_of_preference(lesson.numbers)
   for fact in facts {
-    if lesson.obstacle(fact) is not none { continue }
+    if not lesson.can_fit(fact) { continue }
     if choice_for(fact, lesson, size, spares, is_wanted) is some(numbers) { return numbers }
   }
 

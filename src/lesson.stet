@@ -32,7 +32,7 @@ pub fn Lesson.offers(self, numbers: Numbers) -> Bool {
 pub fn Lesson.is_choice(self, numbers: Numbers) -> Bool {
   @offers(numbers)
     and (@size is none
-      or @facts.any(fact => fact.is_held_by(numbers, @max_result) and @obstacle(fact) is none))
+      or @facts.any(fact => fact.is_held_by(numbers, @max_result) and @can_fit(fact)))
 }
 
 // Returns the cage that two or three cells make, or none if the operation doesn't suit their
@@ -123,6 +123,16 @@ pub fn Lesson.obstacle(self, fact: Fact) -> Obstacle? {
   if fact.keeps_to(limit, @numbers) { return none }
   if fact.answer() > limit { :result_above(limit) } else { :cage_of_three_above(limit) }
 }
+
+// Whether nothing rules the fact out, so that enough sheets will have it.
+pub fn Lesson.can_fit(self, fact: Fact) -> Bool {
+  // The claims on a run use this too, so a slip here mustn't change what they say.
+  claim result == (@obstacle(fact) is none)
+
+  @obstacle(fact) is none
+}
+
+pub fn Lesson.facts_that_can_fit(self) -> List<Fact> { @facts.filter(fact => @can_fit(fact)) }
 
 // Groups facts that were left out by the reason for it, in the order that the reasons come up.
 pub fn Lesson.by_obstacle(self, left_out: [Fact]) -> Map<Obstacle, List<Fact>> {

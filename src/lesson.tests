@@ -14,6 +14,11 @@ test "says why a fact is out of reach" {
   expect obstacle_to(0, :multiply, 0) == :only_zero
 }
 
+test "the facts that can fit are those that nothing rules out, in the teacher's order" {
+  lesson = lesson_of("7x6,6+7,6x8,6x6,7x7,2x6", "2,6,7", "x", max_result: 72)
+  expect lesson.facts_that_can_fit().map(fact => "{fact}") == ["7 × 6", "6 × 6", "2 × 6"]
+}
+
 fn obstacle_under(max_result: MaxResult, fact: Str, numbers: Str) -> Obstacle? {
   lesson = lesson_of(fact, numbers, "+,x,/", max_result: max_result)
   lesson.obstacle(lesson.facts[0])

@@ -47,7 +47,7 @@ spec fn is_saved(answer: Square) -> Bool {
 
 // Whether some fact that can fit is on no sheet that has been saved.
 spec fn lacks_a_fact(lesson: Lesson) -> Bool {
-  any fact in lesson.facts { lesson.obstacle(fact) is none and is_on_no_sheet(fact) }
+  any fact in lesson.facts { lesson.can_fit(fact) and is_on_no_sheet(fact) }
 }
 
 // Whether these have been saved as sheet 1, sheet 2 and so on, and no others have.
@@ -69,10 +69,10 @@ spec fn is_useless(lesson: Lesson) -> Bool {
 }
 
 fn refuse_if_nothing_fits(lesson: Lesson) {
-  claim fails == every fact in lesson.facts { lesson.obstacle(fact) is not none }
+  claim fails == every fact in lesson.facts { not lesson.can_fit(fact) }
   claim if fails { is_useless(lesson) }
 
-  if lesson.facts.any(fact => lesson.obstacle(fact) is none) { return }
+  if lesson.facts.any(fact => lesson.can_fit(fact)) { return }
 
   prove every sheet: Sheet {
     every fact in lesson.facts {
@@ -87,7 +87,7 @@ fn refuse_if_nothing_fits(lesson: Lesson) {
 
 fn needs_another(sheets: Sheets, made: Size, lesson: Lesson, on_no_sheet: [Fact]) -> Bool {
   match sheets {
-    :all => on_no_sheet.any(fact => lesson.obstacle(fact) is none)
+    :all => on_no_sheet.any(fact => lesson.can_fit(fact))
     :exactly(count) => made < count
   }
 }
@@ -118,7 +118,7 @@ fn run(options: Options) {
       sheet.puzzle.numbers.size == size
         and (every number in sheet.puzzle.numbers { lesson.numbers.has(number) })
         and any fact in lesson.facts {
-          lesson.obstacle(fact) is none
+          lesson.can_fit(fact)
             and sheet.puzzle.numbers.has(fact.left)
             and sheet.puzzle.numbers.has(fact.right)
             and fact.keeps_to(lesson.max_result, sheet.puzzle.numbers)
@@ -190,7 +190,7 @@ fn run(options: Options) {
     }
 
     prove if options.sheets == :all { lacks_a_fact(lesson) } by {
-      prove any fact in on_no_sheet { lesson.obstacle(fact) is none and on_no_sheet.has(fact) }
+      prove any fact in on_no_sheet { lesson.can_fit(fact) and on_no_sheet.has(fact) }
     }
 
     made += 1

@@ -12,8 +12,7 @@ fn sheets_for(lesson: Lesson, count: Size, seed: Int) -> List<Sheet> {
 type Run { maker: Maker, lacking: List<Fact> }
 
 fn Run.new(lesson: Lesson, seed: Int, effort: Effort) -> Run {
-  lacking = lesson.facts.filter(fact => lesson.obstacle(fact) is none)
-  Run { maker: Maker.new(lesson, seed, effort), lacking }
+  Run { maker: Maker.new(lesson, seed, effort), lacking: lesson.facts_that_can_fit() }
 }
 
 // Expects the sheet to bring in a fact that's lacking, if any is.
@@ -53,7 +52,7 @@ test "any lesson gets a puzzle that a plain search finds one solution for" (
 
   // What's said to be out of reach never turns up.
   tally = Tally.of(sheet, facts)
-  for line in tally.requested + tally.others { expect maker.lesson.obstacle(line.fact) is none }
+  for line in tally.requested + tally.others { expect maker.lesson.can_fit(line.fact) }
 }
 
 test "most of a sheet for the 6 and 7 times tables practices them" {
@@ -71,7 +70,7 @@ test "most of a sheet for the 6 and 7 times tables practices them" {
 test "later sheets work in the facts that the first had no room for" {
   lesson = lesson_of("6x,7x", "3,4,6,7", "x")
   tallies = sheets_for(lesson, 3, each(1, 2, 3)).map(sheet => Tally.of(sheet, lesson.facts))
-  within_reach = lesson.facts.filter(fact => lesson.obstacle(fact) is none)
+  within_reach = lesson.facts_that_can_fit()
 
   expect within_reach.any(fact => tallies[0].left_out.has(fact))
   expect within_reach.all(fact => tallies.any(tally => not tally.left_out.has(fact)))

@@ -151,7 +151,7 @@ pub fn sheets_with(sheets: [Sheet], fact: Fact) -> List<Int> {
 
 // A teacher is never told that a fact can't be done, when some sheet for the lesson could have it.
 pub proof fn obstacles_are_real(lesson: Lesson, sheet: Sheet, fact: Fact) {
-  require suits(sheet, lesson), lesson.obstacle(fact) is not none
+  require suits(sheet, lesson), not lesson.can_fit(fact)
   claim cages_exercising(sheet, fact) == 0
 
   prove every cage in sheet.puzzle.cages {

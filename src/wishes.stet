@@ -31,9 +31,8 @@ pub type Wishes {
 }
 
 pub fn Wishes.of(lesson: Lesson) -> Wishes {
-  within_reach = lesson.facts.filter(fact => lesson.obstacle(fact) is none)
   Wishes {
-    sheets_with: Map.of(within_reach, fact => (fact.key(), 0)),
+    sheets_with: Map.of(lesson.facts_that_can_fit(), fact => (fact.key(), 0)),
     shuns_givens: lesson.size is not none,
   }
 }
