@@ -89,7 +89,7 @@ spec fn is_spent(fact: Fact, lesson: Lesson, size: Size, is_wanted: fn(Square) -
     every square: Square {
       if numbers.size == size
           and extends(numbers, [fact.left, fact.right], lesson.numbers)
-          and fact.keeps_to(lesson.max_result, numbers)
+          and fact.is_held_by(numbers, lesson.max_result)
           and is_latin(square, numbers) {
         not is_wanted(square)
       }
@@ -109,26 +109,20 @@ fn choice_for(
     is_spent(fact, lesson, size, is_wanted)
   }
 
-  own = fact.numbers()
-  if fact.keeps_to(lesson.max_result, own) { return completed(own, spares, size, is_wanted) }
-
-  // It's a double, and only some third numbers keep its cage to the limit.
-  for at, third in spares {
+  for core in fact.cores(spares, lesson.max_result) {
     invariant every numbers: Numbers {
       every square: Square {
-        every done in spares[..at] {
-          if numbers.size == size
-              and extends(numbers, [fact.left, done], spares)
-              and fact.keeps_to(lesson.max_result, [done])
-              and is_latin(square, numbers) {
-            not is_wanted(square)
-          }
+        if numbers.size == size
+            and extends(numbers, [fact.left, fact.right], spares)
+            and fact.is_held_by(numbers, lesson.max_result)
+            and is_latin(square, numbers)
+            and is_wanted(square) {
+          _rest.has_one_in(numbers)
         }
       }
     }
 
-    if not fact.keeps_to(lesson.max_result, [third]) { continue }
-    if completed([fact.left, third], spares, size, is_wanted) is some(numbers) { return numbers }
+    if completed(core, spares, size, is_wanted) is some(numbers) { return numbers }
   }
 
   none

@@ -20,20 +20,18 @@ fn room_for(facts: [Fact], numbers: [Number], side: Size, max_result: MaxResult?
   count
 }
 
-// Returns what the group needs to hold the fact. If none of its numbers would keep a double's cage
-// to the limit, that includes the first spare that would.
+// Returns what the group lacks of one of the fact's cores. It draws on the spares only if it must.
 fn needed_for(
   fact: Fact,
   group: [Number],
   max_result: MaxResult?,
   spares: [Number],
 ) -> List<Number> {
-  own = fact.numbers().filter(number => not group.has(number))
-  if fact.keeps_to(max_result, group) { return own }
+  core = fact.cores(group, max_result).first()
+    else fact.cores(spares, max_result).first()
+    else panic("{fact} can't fit")
 
-  third =
-    spares.first_where(spare => fact.keeps_to(max_result, [spare])) else panic("{fact} can't fit")
-  own + [third]
+  core.filter(number => not group.has(number))
 }
 
 // Adds the number that completes the most facts, or else both numbers of a fact, if there's room.

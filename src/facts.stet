@@ -17,15 +17,21 @@ pub fn Fact.answer(self) -> Int {
   @operation.apply(@left, @right) else panic("every Fact has an answer")
 }
 
+pub fn Fact.is_double(self) -> Bool { @left == @right }
+
 // Returns the numbers that a square needs for this fact. A double needs only one.
 pub fn Fact.numbers(self) -> List<Number> {
-  if @left == @right { [@left] } else { [@left, @right] }
+  if @is_double() { [@left] } else { [@left, @right] }
 }
 
-pub fn Fact.is_among(self, numbers: [Number]) -> Bool { numbers.has(@left) and numbers.has(@right) }
+// Whether a square has to have a third number that suits this fact. A double's cage has three
+// cells, so under a limit it matters what's in the third.
+fn Fact.needs_third(self, max_result: MaxResult?) -> Bool {
+  @is_double() and max_result is not none
+}
 
-// Whether this fact is a double that could share a cage with the number, and keep to the limit.
-fn Fact.takes_third(self, third: Number, max_result: MaxResult?) -> Bool {
+// Whether this fact, a double, could share a cage with the number and stay within the limit.
+pub fn Fact.takes_third(self, third: Number, max_result: MaxResult?) -> Bool {
   third != @left and match @operation {
     :add => is_within(@answer() + third, max_result)
     :multiply => third != 0 and is_within(@answer() * third, max_result)
@@ -33,16 +39,57 @@ fn Fact.takes_third(self, third: Number, max_result: MaxResult?) -> Bool {
   }
 }
 
-// Whether a cage of this fact can keep to the limit. A double's cage has one of these numbers too.
-pub fn Fact.keeps_to(self, max_result: MaxResult?, numbers: [Number]) -> Bool {
-  if max_result is none { return true }
-  if @left != @right { return is_within(@answer(), max_result) }
-  numbers.any(third => @takes_third(third, max_result))
+// Whether these numbers have all that a cage of this fact needs, if it's to stay within the limit.
+pub fn Fact.is_held_by(self, numbers: [Number], max_result: MaxResult?) -> Bool {
+  if not numbers.has(@left) or not numbers.has(@right) { return false }
+  if @needs_third(max_result) { return numbers.any(third => @takes_third(third, max_result)) }
+  is_within(@answer(), max_result)
 }
 
-// Whether these numbers have all that a cage of this fact needs, if it's to keep to the limit.
-pub fn Fact.is_held_by(self, numbers: [Number], max_result: MaxResult?) -> Bool {
-  @is_among(numbers) and @keeps_to(max_result, numbers)
+// A core is the fewest numbers that hold a fact that can fit. Most facts have one, their own
+// numbers. A double under a limit has one for each third number that it takes, and there may be
+// thousands, so they're made one at a time.
+pub type Cores { fact: Fact, max_result: MaxResult?, thirds: [Number], is_done: Bool = false }
+
+// Whether these numbers include one of the cores that are still to come.
+pub spec fn Cores.has_one_in(self, numbers: [Number]) -> Bool {
+  not @is_done
+    and numbers.has(@fact.left)
+    and if @fact.needs_third(@max_result) {
+      any third in @thirds { numbers.has(third) and @fact.takes_third(third, @max_result) }
+    } else {
+      numbers.has(@fact.right)
+    }
+}
+
+pub Cores is Iterator {
+  fn next(edit self) -> List<Number>? {
+    // No core is skipped.
+    claim every numbers: List<Number> {
+      if (old self).has_one_in(numbers) {
+        result is some(core)
+          and (@has_one_in(numbers) or every number in core { numbers.has(number) })
+      }
+    }
+
+    claim if result is some(core) { core.size <= 2 }
+
+    if @is_done { return none }
+    if not @fact.needs_third(@max_result) {
+      @is_done = true
+      return @fact.numbers()
+    }
+
+    at = try @thirds.find_where(third => @fact.takes_third(third, @max_result))
+    core: List<Number> = [@fact.left, @thirds[at]]
+    @thirds = @thirds[at + 1..]
+    core
+  }
+}
+
+// Returns this fact's cores. Any third numbers come from `thirds`, in that order.
+pub fn Fact.cores(self, thirds: [Number], max_result: MaxResult?) -> Cores {
+  Cores { fact: self, max_result, thirds }
 }
 
 // 6 × 7 and 7 × 6 are one fact, since a cage can't tell them apart. They have the same key.
@@ -75,7 +122,7 @@ pub proof fn cage_bounds_fact(
   require exercises(operation, numbers, fact), makes(operation, numbers, amount), amount <= limit
   require if numbers.size == 2 { numbers[0] != numbers[1] }
   require every number in numbers { pool.has(number) }
-  claim fact.keeps_to(limit, pool)
+  claim fact.answer() <= limit and fact.is_held_by(pool, limit)
 }
 
 // Returns the key of the fact that a cage exercises. A double can't fill a cage of two, so it
@@ -107,4 +154,16 @@ test "a cage of three exercises only a double" {
   expect fact_in(:add, [0, 7, 7]) == Fact.of(7, :add, 7)
   expect fact_in(:multiply, [6, 0, 6]) is none
   expect fact_in(:multiply, [6, 2, 7]) is none
+}
+
+test "a fact's core is its own numbers, but a double under a limit needs a third" {
+  (fact, double) = (
+    Fact { left: 7, operation: :multiply, right: 6 },
+    Fact { left: 6, operation: :multiply, right: 6 },
+  )
+  thirds: List<Number> = [2, 6, 3, 1, 0]
+  expect fact.cores(thirds, 42).list() == [[7, 6]] and fact.cores([], none).list() == [[7, 6]]
+  expect double.cores(thirds, none).list() == [[6]]
+  expect double.cores(thirds, 72).list() == [[6, 2], [6, 1]]
+  expect double.cores([3, 6], 72).list().is_empty()
 }

@@ -110,18 +110,21 @@ pub fn Lesson.obstacle(self, fact: Fact) -> Obstacle? {
   claim if result is some(reason) { is_true_of(reason, fact, self) }
 
   if not @operations.has(fact.operation) { return :not_allowed(fact.operation) }
-  is_double = fact.left == fact.right
-  if is_double and not fact.operation.combines_many { return :same_number_twice }
+  if fact.is_double() and not fact.operation.combines_many { return :same_number_twice }
   if not @numbers.has(fact.left) or not @numbers.has(fact.right) { return :missing_number }
-  if is_double and fact.operation == :multiply {
+  if fact.is_double() and fact.operation == :multiply {
     if fact.left == 0 or @numbers.all(number => number == 0 or number == fact.left) {
       return :only_zero
     }
   }
 
   limit = try @max_result
-  if fact.keeps_to(limit, @numbers) { return none }
-  if fact.answer() > limit { :result_above(limit) } else { :cage_of_three_above(limit) }
+  if fact.answer() > limit { return :result_above(limit) }
+  if fact.is_double() and not @numbers.any(third => fact.takes_third(third, limit)) {
+    return :cage_of_three_above(limit)
+  }
+
+  none
 }
 
 // Whether nothing rules the fact out, so that enough sheets will have it.

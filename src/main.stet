@@ -121,7 +121,7 @@ fn run(options: Options) {
           lesson.can_fit(fact)
             and sheet.puzzle.numbers.has(fact.left)
             and sheet.puzzle.numbers.has(fact.right)
-            and fact.keeps_to(lesson.max_result, sheet.puzzle.numbers)
+            and fact.is_held_by(sheet.puzzle.numbers, lesson.max_result)
         }
     }
   }

@@ -91,7 +91,7 @@ pub fn Wishes.points(self, fact: Fact, cages: Int) -> Int {
 
   // A double takes two of a number's few cells, so it waits its turn. Otherwise 6 × 6 and 7 × 7
   // together would push 6 × 7 off the first sheet.
-  is_waiting = @is_first_sheet and fact.left == fact.right
+  is_waiting = @is_first_sheet and fact.is_double()
   is_overdue = not @is_first_sheet and sheets == 0
   bonus = if is_waiting {
     0
