@@ -1,6 +1,6 @@
 // Chooses each sheet's numbers from a lesson's pool.
 import ./arithmetic { Number }
-import ./covering
+import ./covering { Covering }
 import ./facts { Fact }
 import ./lesson { Lesson }
 import ./pairing { with_partners }
@@ -187,7 +187,7 @@ pub fn candidates(
   spares = in_order_of_preference(lesson.numbers)
   nonzero = spares.filter(spare => spare != 0)
   var found = List<Candidate>()
-  for group in covering.groups(wishes.due(), size, lesson.max_result, spares) {
+  for group in Covering.new(wishes.due(), size, lesson.max_result, spares).groups() {
     var starts: List<List<Number>> = [group, with_partners(group, nonzero, size, lesson)]
 
     // Every number divides 0, but it's a partner only when the others won't do.

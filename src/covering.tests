@@ -1,7 +1,13 @@
 import ./notation { read_facts }
 
+const spares: List<Number> = [1, 2, 3, 6, 7, 8, 0]
+
+fn covering_of(facts: Str, side: Size, max_result: MaxResult? = none) -> Covering {
+  Covering.new(read_facts(facts, 12), side, max_result, spares)
+}
+
 fn group_for(facts: Str, side: Size) -> List<Number> {
-  groups(read_facts(facts, 12), side)[0].sorted()
+  covering_of(facts, side).groups()[0].sorted()
 }
 
 test "a group has the numbers that hold the most facts" {
@@ -14,19 +20,26 @@ test "a group leaves the places that no fact needs" {
   expect group_for("7x8", 12) == [7, 8] and group_for("6x6", 3) == [6]
 }
 
+// The estimate depends on the order of the facts, so this keeps them as they're written.
+fn room_in_order(facts: Str, group: [Number]) -> Int {
+  Covering { facts: read_facts(facts, 12), side: group.size, max_result: none, spares }.room_in(
+    group
+  )
+}
+
 test "a number has only so many cells, however many facts it's in" {
-  expect room_for(read_facts("6x,6+", 12), [1, 2, 3, 6], 4) == 4
-  expect room_for(read_facts("6x6,6+6,6x1", 12), [1, 2, 3, 6], 4) == 2
+  expect room_in_order("6x,6+", [1, 2, 3, 6]) == 4
+  expect room_in_order("6x6,6+6,6x1", [1, 2, 3, 6]) == 2
   expect group_for("6x,6+,7x", 5).has(7)
 }
 
 test "smaller groups follow the best one, down to one fact" {
-  expect groups(read_facts("7/", 12)[1..], 4) == [[14, 7, 21, 28], [14, 7, 21], [14, 7]]
+  expect Covering.new(read_facts("7/", 12)[1..], 4, none, spares).groups()
+    == [[14, 7, 21, 28], [14, 7, 21], [14, 7]]
 }
 
 test "under a largest result, a double brings a third number, unless the group has one" {
-  spares: List<Number> = [1, 2, 3, 6, 7, 8, 0]
-  expect groups(read_facts("6x6,7x7,8x8", 12), 3, 100, spares) == [[6, 1, 7], [6, 1]]
-  expect groups(read_facts("6+6", 12), 3, 12, spares) == [[6, 0]]
-  expect groups(read_facts("6x6,6x2,2x3", 12), 3, 72, spares)[0].sorted() == [2, 3, 6]
+  expect covering_of("6x6,7x7,8x8", 3, 100).groups() == [[6, 1, 7], [6, 1]]
+  expect covering_of("6+6", 3, 12).groups() == [[6, 0]]
+  expect covering_of("6x6,6x2,2x3", 3, 72).groups()[0].sorted() == [2, 3, 6]
 }
