@@ -21,7 +21,7 @@ spec fn extends(numbers: [Number], chosen: [Number], spares: [Number]) -> Bool {
 
 // Fills the spare places so that the numbers have a wanted square. It tries every way to fill them
 // from the earlier spares before it uses a later one.
-fn completed(
+fn fill_choice(
   chosen: [Number],
   spares: [Number],
   size: Size,
@@ -75,7 +75,7 @@ fn completed(
     }
 
     if chosen.has(spare) { continue }
-    if completed(chosen + [spare], spares[..at], size, is_wanted) is some(numbers) {
+    if fill_choice(chosen + [spare], spares[..at], size, is_wanted) is some(numbers) {
       return numbers
     }
   }
@@ -122,7 +122,7 @@ fn choice_for(
       }
     }
 
-    if completed(core, spares, size, is_wanted) is some(numbers) { return numbers }
+    if fill_choice(core, spares, size, is_wanted) is some(numbers) { return numbers }
   }
 
   none
@@ -169,10 +169,10 @@ pub fn with_one_partner(fact: Fact, lesson: Lesson, is_wanted: fn(Square) -> Boo
 
   own = fact.numbers()
   partners = lesson.numbers.filter(third => own.any(number => lesson.can_pair(number, third)))
-  completed(own, in_order_of_preference(partners), 3, is_wanted)
+  fill_choice(own, in_order_of_preference(partners), 3, is_wanted)
 }
 
-// Numbers for a sheet, and those of them whose facts it should aim for.
+// Numbers for a sheet. The search aims only for the facts that the numbers in `focus` hold.
 pub data Candidate { numbers: Numbers, focus: List<Number> }
 
 // Returns choices to try for the next sheet, each with a wanted square. The first holds the most
@@ -193,11 +193,13 @@ pub fn candidates(
     // Every number divides 0, but it's a partner only when the others won't do.
     if spares.has(0) { starts.push(with_partners(group, spares, size, lesson)) }
     for start in starts {
-      numbers = completed(start, spares, size, is_wanted) else continue
-      found.push_unique(Candidate {
-        numbers,
-        focus: if found.is_empty() { numbers } else { group },
-      })
+      numbers = fill_choice(start, spares, size, is_wanted) else continue
+
+      // The first aims for every fact that its numbers hold, even one that its spares bring in. The
+      // rest are tried only if it gives much away. A fact scores far more than a given number
+      // costs, so they aim for just their group's facts, or they'd give as much away to fit more.
+      focus = if found.is_empty() { numbers } else { group }
+      found.push_unique(Candidate { numbers, focus })
     }
   }
 

@@ -54,8 +54,10 @@ pub fn Lesson.pairs_all(self, numbers: [Number]) -> Bool {
   numbers.all(a => numbers.all(b => a == b or @can_pair(a, b)))
 }
 
-// Whether any cage can be made. Division alone makes none of 2, 3 and 7, for example.
-pub fn Lesson.has_cages(self) -> Bool { @numbers.any(a => @numbers.any(b => @can_pair(a, b))) }
+// Whether some two of these numbers can be a cage. With division alone, none of 2, 3 and 7 can.
+pub fn Lesson.pairs_any(self, numbers: [Number]) -> Bool {
+  numbers.any(a => numbers.any(b => @can_pair(a, b)))
+}
 
 // Why a fact isn't on a sheet. All but `no_room` keep it off every sheet of the lesson.
 pub type Obstacle =

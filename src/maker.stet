@@ -71,16 +71,17 @@ fn Maker.score(self, sheet: Sheet) -> (Bool, Int) {
   (is_fair, @wishes.score(sheet.puzzle.cages, sheet.answer))
 }
 
-// Whether the square isn't taken, and could have a cage. With division alone, the last few may have
-// no number beside one that divides it, and with a largest result, none beside one that's small
-// enough.
-fn Maker.can_cage(self, square: Square) -> Bool {
-  not @taken.has(square) and squares.has_room_for_cage(square, @lesson)
+fn Maker.is_unused(self, square: Square) -> Bool { not @taken.has(square) }
+
+// With division alone, the last few unused squares may have no number beside one that divides it,
+// and with a largest result, none beside one that's small enough. Their sheets would be all answer.
+fn Maker.is_worth_using(self, square: Square) -> Bool {
+  @is_unused(square) and squares.has_room_for_cage(square, @lesson)
 }
 
-fn Maker.can_make_cage(self, numbers: Numbers) -> Bool {
+fn Maker.has_square_worth_using(self, numbers: Numbers) -> Bool {
   // The first test spares a search through every square.
-  @lesson.has_cages() and squares.any_square(numbers, square => @can_cage(square))
+  @lesson.pairs_any(numbers) and squares.any_square(numbers, square => @is_worth_using(square))
 }
 
 // Whether a sheet is needlessly just its answer written out, or brings in none of the facts that
@@ -89,7 +90,7 @@ fn Maker.can_make_cage(self, numbers: Numbers) -> Bool {
 // for every fact, and with more, far more squares have room for each fact than there are facts.
 fn Maker.falls_short(self, sheet: Sheet, wishes: Wishes) -> Bool {
   cages = sheet.puzzle.cages
-  (cages.all(cage => cage.operation is none) and @can_make_cage(sheet.puzzle.numbers))
+  (cages.all(cage => cage.operation is none) and @has_square_worth_using(sheet.puzzle.numbers))
     or wishes.are_stalled_by(cages, sheet.answer)
 }
 
@@ -113,9 +114,9 @@ fn Maker.best_sheet(edit self, candidate: Candidate) -> Sheet {
 
 // The squares that can hold no cage wait until no choice of numbers has any other left.
 fn Maker.candidates(self) -> List<Candidate> {
-  with_cages = choices.candidates(@lesson, @wishes, square => @can_cage(square))
+  with_cages = choices.candidates(@lesson, @wishes, square => @is_worth_using(square))
   if not with_cages.is_empty() { return with_cages }
-  choices.candidates(@lesson, @wishes, square => not @taken.has(square))
+  choices.candidates(@lesson, @wishes, square => @is_unused(square))
 }
 
 // Returns a sheet of three numbers that has the fact and gives little away, if any unused square
@@ -131,7 +132,7 @@ fn Maker.fair_sheet_of_three(edit self, fact: Fact) -> Sheet? {
 
   claim identical(self, Maker { ..old self, rng: @rng })
 
-  numbers = try choices.with_one_partner(fact, @lesson, square => not @taken.has(square))
+  numbers = try choices.with_one_partner(fact, @lesson, square => @is_unused(square))
   var sheet = @best_sheet(Candidate { numbers, focus: numbers })
   while sheet.puzzle.gives_much_away() or Tally.of(sheet, [fact]).requested.is_empty() {
     sheet = @attempt(numbers, @wishes.only(fact))
@@ -169,7 +170,7 @@ fn Maker.note_answer(edit self, answer: Square) {
   if @square_count is not none { return }
 
   @taken.add(answer)
-  if not choices.any_square(@lesson, square => not @taken.has(square)) {
+  if not choices.any_square(@lesson, square => @is_unused(square)) {
     @square_count = @taken.size
     @taken.clear()
   }

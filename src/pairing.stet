@@ -1,5 +1,6 @@
-// Fills a choice's spare places with numbers that make cages. This matters with division alone,
-// where a cell that's beside no multiple or divisor has to show its number.
+// Fills a choice's spare places with partners, which are numbers that make a cage together. A cell
+// that's beside no partner has to show its number. That matters with division alone, where only a
+// multiple or a divisor is a partner, and under a low limit, which rules out many pairs.
 import random
 import ./arithmetic { Number }
 import ./lesson { Lesson }

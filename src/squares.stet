@@ -19,9 +19,9 @@ spec fn begins_with(square: Square, above: [List<Number>], row: [Number]) -> Boo
     }
 }
 
-// Completes a square from its first rows and the start of the next, by backtracking. By Hall's
+// Finishes a square from its first rows and the start of the next, by backtracking. By Hall's
 // theorem another row always fits, so it only takes back a whole row if a square isn't wanted.
-fn completed(
+fn finish_square(
   above: [List<Number>],
   row: [Number],
   numbers: Numbers,
@@ -41,7 +41,7 @@ fn completed(
   }
 
   if row.size == numbers.size {
-    return completed(above + [copy row], [], numbers, edit rng, is_wanted)
+    return finish_square(above + [copy row], [], numbers, edit rng, is_wanted)
   }
 
   var choices = numbers.filter(number => {
@@ -56,7 +56,7 @@ fn completed(
       }
     }
 
-    if completed(above, row + [number], numbers, edit rng, is_wanted) is some(square) {
+    if finish_square(above, row + [number], numbers, edit rng, is_wanted) is some(square) {
       return square
     }
   }
@@ -66,7 +66,7 @@ fn completed(
 
 // Returns none only after trying every square, so with many numbers, some square must be wanted.
 fn random_square(numbers: Numbers, edit rng: Rng, is_wanted: fn(Square) -> Bool) -> Square? {
-  completed([], [], numbers, edit rng, is_wanted)
+  finish_square([], [], numbers, edit rng, is_wanted)
 }
 
 // Whether any square of these numbers is wanted. It has a generator of its own, so that asking
