@@ -9,7 +9,7 @@ import ./squares
 import ./wishes { Wishes }
 
 // Small numbers come first, and 0 comes last.
-fn in_order_of_preference(pool: [Number]) -> List<Number> {
+pub fn in_order_of_preference(pool: [Number]) -> List<Number> {
   pool.sorted_by(number => (number == 0, number))
 }
 
@@ -21,7 +21,7 @@ spec fn extends(numbers: [Number], chosen: [Number], spares: [Number]) -> Bool {
 
 // Fills the spare places so that the numbers have a wanted square. It tries every way to fill them
 // from the earlier spares before it uses a later one.
-fn fill_choice(
+pub fn fill_choice(
   chosen: [Number],
   spares: [Number],
   size: Size,
@@ -160,16 +160,6 @@ pub fn any_square(lesson: Lesson, is_wanted: fn(Square) -> Bool) -> Bool {
 
   size = lesson.size else return squares.any_square(lesson.numbers, is_wanted)
   first_choice(lesson, size, lesson.facts, is_wanted) is not none
-}
-
-// Returns a choice that has a wanted square: the fact's two numbers, and a third that makes a cage
-// with one of them.
-pub fn with_one_partner(fact: Fact, lesson: Lesson, is_wanted: fn(Square) -> Bool) -> Numbers? {
-  require fact.left != fact.right
-
-  own = fact.numbers()
-  partners = lesson.numbers.filter(third => own.any(number => lesson.can_pair(number, third)))
-  fill_choice(own, in_order_of_preference(partners), 3, is_wanted)
 }
 
 // Numbers for a sheet. The search aims only for the facts that the numbers in `focus` hold.

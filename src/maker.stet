@@ -1,4 +1,6 @@
 // Makes a lesson's sheets, one after another.
+part size_three
+
 import random { Rng }
 import ./caging
 import ./choices { Candidate }
@@ -101,7 +103,7 @@ fn Maker.best_sheet(edit self, candidate: Candidate) -> Sheet {
   claim identical(self, Maker { ..old self, rng: @rng })
 
   numbers = candidate.numbers
-  wishes = @wishes.among(candidate.focus, @lesson.max_result)
+  wishes = @wishes.narrowed(fact => fact.is_held_by(candidate.focus, @lesson.max_result))
   var best = @attempt(numbers, wishes)
   for _ in 1..@effort.squares {
     trial = @attempt(numbers, wishes)
@@ -119,30 +121,8 @@ fn Maker.candidates(self) -> List<Candidate> {
   choices.candidates(@lesson, @wishes, square => @is_unused(square))
 }
 
-// Returns a sheet of three numbers that has the fact and gives little away, if any unused square
-// allows one. That takes a third number that makes a cage with one of the fact's two. Without one,
-// a sheet with the fact shows at least four cells. With one, every square can do with three, though
-// perhaps only by dropping the other facts.
-fn Maker.fair_sheet_of_three(edit self, fact: Fact) -> Sheet? {
-  claim if result is some(sheet) {
-    suits(sheet, @lesson)
-      and @lesson.is_choice(sheet.puzzle.numbers)
-      and not @taken.has(sheet.answer)
-  }
-
-  claim identical(self, Maker { ..old self, rng: @rng })
-
-  numbers = try choices.with_one_partner(fact, @lesson, square => @is_unused(square))
-  var sheet = @best_sheet(Candidate { numbers, focus: numbers })
-  while sheet.puzzle.gives_much_away() or Tally.of(sheet, [fact]).requested.is_empty() {
-    sheet = @attempt(numbers, @wishes.only(fact))
-  }
-
-  sheet
-}
-
-// Returns the first candidate's sheet, unless it gives much away and a later one's doesn't. At a
-// size of 3, every other choice for its facts of two different numbers comes next.
+// A sheet is fair unless it gives much away. Returns the first candidate's sheet, which aims for
+// the most facts, unless it's unfair and a fair one is found.
 fn Maker.fairest_sheet(edit self) -> Sheet {
   claim suits(result, @lesson) and @lesson.is_choice(result.puzzle.numbers)
   claim not @taken.has(result.answer)
@@ -157,12 +137,7 @@ fn Maker.fairest_sheet(edit self) -> Sheet {
     if not sheet.puzzle.gives_much_away() { return sheet }
   }
 
-  if @lesson.size != 3 { return fullest }
-  for fact in @wishes.aims_of(fullest.puzzle.cages, fullest.answer) {
-    if fact.left != fact.right and @fair_sheet_of_three(fact) is some(sheet) { return sheet }
-  }
-
-  fullest
+  if @lesson.size == 3 { @fairest_of_three(fullest) } else { fullest }
 }
 
 fn Maker.note_answer(edit self, answer: Square) {

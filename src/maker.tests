@@ -302,7 +302,7 @@ test "every square of three can give little away, even if its cages all look ali
   lesson = lesson_of(fact, numbers, operation, 3, limit)
   var maker = Maker.new(lesson, 1, Effort.usual(3))
   for _ in 0..12 {
-    sheet = maker.fair_sheet_of_three(lesson.facts[0]) else panic("a square is still unused")
+    sheet = maker.fair_sheet_for(lesson.facts[0]) else panic("a square is still unused")
     expect sheet.puzzle.given_count() <= 3 and not maker.taken.has(sheet.answer)
     expect not Tally.of(sheet, lesson.facts[..1]).requested.is_empty()
     maker.note_answer(sheet.answer)

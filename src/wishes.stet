@@ -1,6 +1,5 @@
 // Scores cages by how well they serve a lesson. The searches only propose puzzles, so a change here
 // can make a sheet dull, but never wrong.
-import ./arithmetic { MaxResult, Number }
 import ./facts { Fact }
 import ./lesson { Lesson }
 import ./puzzle { Cage, Square }
@@ -43,16 +42,9 @@ pub fn Wishes.note_granted(edit self, fact: Fact) {
   @is_first_sheet = false
 }
 
-// Returns the wishes that a square of these numbers could grant.
-pub fn Wishes.among(self, numbers: [Number], max_result: MaxResult?) -> Wishes {
-  Wishes {
-    ..self,
-    sheets_with: @sheets_with.filter((fact, _) => fact.is_held_by(numbers, max_result)),
-  }
-}
-
-pub fn Wishes.only(self, fact: Fact) -> Wishes {
-  Wishes { ..self, sheets_with: @sheets_with.filter((wished, _) => wished == fact) }
+// Returns these wishes, but for just some of their facts.
+pub fn Wishes.narrowed(self, is_kept: fn(Fact) -> Bool) -> Wishes {
+  Wishes { ..self, sheets_with: @sheets_with.filter((fact, _) => is_kept(fact)) }
 }
 
 // Returns the facts that have been on fewest sheets.
@@ -71,18 +63,19 @@ pub fn Wishes.granted_by(self, cage: Cage, square: Square) -> Fact? {
   if @sheets_with.has(fact) { fact } else { none }
 }
 
-// Returns the facts that a sheet with these cages is for, rarest first. Those are the new ones that
-// it brings in, or if there are none, all the wishes that it grants.
-pub fn Wishes.aims_of(self, cages: [Cage], square: Square) -> List<Fact> {
-  granted = cages.filter_map(cage => @granted_by(cage, square))
-  fresh = granted.filter(fact => @sheets_with[fact] == 0)
-  if fresh.is_empty() { granted.sorted_by(fact => @sheets_with[fact]) } else { fresh }
+// Returns the wished-for facts that these cages exercise, rarest first.
+pub fn Wishes.facts_in(self, cages: [Cage], square: Square) -> List<Fact> {
+  cages.filter_map(cage => @granted_by(cage, square)).sorted_by(fact => @sheets_with[fact])
+}
+
+// Returns the wished-for facts that these cages exercise, and that no sheet has had yet.
+pub fn Wishes.new_facts_in(self, cages: [Cage], square: Square) -> List<Fact> {
+  @facts_in(cages, square).filter(fact => @sheets_with[fact] == 0)
 }
 
 // Whether some wished-for fact is on no sheet yet, and these cages have no such fact.
 pub fn Wishes.are_stalled_by(self, cages: [Cage], square: Square) -> Bool {
-  is_new = cages.any(cage => fact_of(cage, square) is some(fact) and @sheets_with.get(fact) == 0)
-  not is_new and @sheets_with.any((_, sheets) => sheets == 0)
+  @sheets_with.any((_, sheets) => sheets == 0) and @new_facts_in(cages, square).is_empty()
 }
 
 // Returns the points for having this many cages of a wished-for fact.

@@ -1,4 +1,4 @@
-import ./samples { cage, small_answer, small_lesson }
+import ./samples { cage, small_answer, small_lesson, small_puzzle }
 
 fn score_of(wishes: Wishes, cages: [Cage]) -> Int { wishes.score(cages, small_answer()) }
 
@@ -16,4 +16,17 @@ test "a fact that an earlier sheet had gives way to one that none has" {
   wishes.note_granted(Fact { left: 7, operation: :multiply, right: 6 })
   expect score_of(wishes, [cage(:multiply, 12, [(2, 1), (2, 2)])])
     > score_of(wishes, [cage(:multiply, 42, [(0, 0), (0, 1)])])
+}
+
+test "a sheet's facts come rarest first, and its new ones are those that no sheet has had" {
+  lesson = small_lesson("6x7,2x7,2x6")
+  (had, fresh) = (lesson.facts[0], lesson.facts[1])
+  var wishes = Wishes.of(lesson)
+  wishes.note_granted(had)
+
+  cages = small_puzzle().cages
+  expect wishes.facts_in(cages, small_answer()) == [fresh, had]
+  expect wishes.new_facts_in(cages, small_answer()) == [fresh]
+  expect not wishes.are_stalled_by(cages, small_answer())
+  expect wishes.are_stalled_by(cages[..1], small_answer())
 }
