@@ -2,7 +2,7 @@
 import server/scenarios { run_command, write_file }
 import ./arithmetic { MaxResult, Number }
 import ./puzzle { Numbers }
-import ./reading { answer_on, cages_on }
+import ./reading { answer_on, cages_on, left_out_on }
 import ./requests { Request }
 import ./samples { cage, lesson_of }
 import ./tool { page, saved_lines, success, with_tool }
@@ -141,5 +141,14 @@ test "the notices come in order, between the sheets' own lines and the seed" wit
 
     expect run_command("--facts 6x7,6x9 --numbers 6,7 --sheets 3 --seed 1 --out out")
       == success(printed)
+  })
+}
+
+test "a late sheet that has none of the facts says 0" with scenarios {
+  options = "--facts 21x21 --numbers 1,21,63 --operations x,/ --max-result 442 --size 3"
+  with_tool(() => {
+    expect run_command("{options} --sheets 10 --seed 2952 --out out").stdout
+      .contains("\nSaved sheet-10.svg and key-10.svg, with 0 of your 1 facts.\n")
+    expect left_out_on(page("key-10")) == ["21 × 21 (no room was found)"]
   })
 }
